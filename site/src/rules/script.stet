@@ -1,0 +1,93 @@
+// What the facilitator prepares before a drill.
+import json { Json }
+import ./seconds { Seconds }
+
+// Facts, actions, injects and consequences share one series of ids.
+pub type Id = Int where 0 <= it <= 1_000_000_000
+
+// Something about the pretend system that's either fine or in trouble, with words for each.
+pub data Fact { key id: Id, name: Text, fine: Text, trouble: Text, starts_in_trouble: Bool = false }
+
+// One of a fact's two states, such as "card payments are failing".
+pub data State { fact: Id, is_trouble: Bool }
+
+// What starts the countdown to an inject or a consequence.
+pub type Cue = start | action(Id) | reading(Id) | change(State)
+
+pub data Timing { cue: Cue = :start, delay: Seconds = 0 }
+
+pub table Channel | label: Str {
+  alert           | "Alert"
+  customer        | "Customer"
+  colleague       | "Colleague"
+  social          | "Social media"
+  vendor          | "Vendor"
+  finding         | "Finding"
+}
+
+// A piece of news to read out.
+pub data Inject {
+  key id: Id,
+  title: Text,
+  channel: Channel = :alert,
+  source: Text = "",
+  words: Text = "",
+  // Only the facilitator sees this.
+  hint: Text = "",
+  timing: Timing = Timing {},
+  // The news is true only while all of these hold.
+  needs: List<State> = [],
+  // News that's due but untrue is withdrawn, unless it waits to come true.
+  waits: Bool = false,
+  // Urgent news is offered even to a team that's swamped.
+  is_urgent: Bool = false,
+  // The actions that count as a response. With none, the news needs no response.
+  answers: List<Id> = [],
+}
+
+pub table Purpose | label: Str {
+  investigate     | "Investigate"
+  fix             | "Fix"
+  communicate     | "Communicate"
+}
+
+// Something that the team may decide to do, once.
+pub data Action { key id: Id, title: Text, purpose: Purpose = :fix, sets: List<State> = [] }
+
+// Something that the pretend system does by itself, if its needs hold when its time comes.
+pub data Consequence {
+  key id: Id,
+  title: Text,
+  timing: Timing = Timing {},
+  needs: List<State> = [],
+  sets: List<State> = [],
+}
+
+// How many unanswered clues it takes to swamp the team.
+pub type Capacity = Int where 1 <= it <= 9, "must be from 1 to 9"
+
+pub data Script {
+  title: Text,
+  briefing: Text = "",
+  capacity: Capacity = 3,
+  facts: List<Fact> = [],
+  actions: List<Action> = [],
+  injects: List<Inject> = [],
+  // Those that are due in the same second happen in this order.
+  consequences: List<Consequence> = [],
+}
+
+pub Script is Json { is_saved = true }
+
+pub fn fine(fact: Id) -> State { State { fact, is_trouble: false } }
+
+pub fn trouble(fact: Id) -> State { State { fact, is_trouble: true } }
+
+pub fn at(delay: Seconds) -> Timing { Timing { delay } }
+
+pub fn after(cue: Cue, delay: Seconds) -> Timing { Timing { cue, delay } }
+
+// The id and timing of everything that's counted down to.
+pub fn Script.timings(self) -> List<(Id, Timing)> {
+  @consequences.map(it => (it.id, it.timing)) + @injects.map(it => (it.id, it.timing))
+}
