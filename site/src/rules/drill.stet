@@ -1,0 +1,59 @@
+// A drill at one second: its facts, what's counting down, and what has happened so far.
+import ./facts { Facts }
+import ./log { Entry, Event }
+import ./script { Consequence, Cue, Id, Script, State }
+import ./seconds { Seconds }
+
+part passing_time
+
+pub type Drill {
+  pub readonly script: Script,
+  pub readonly now: Seconds = 0,
+  pub readonly facts: Facts,
+  // When each inject or consequence that has been cued will be due.
+  pub readonly timers: Map<Id, Int> = Map(),
+  // The actions that have been taken, and the consequences that have happened.
+  pub readonly done: Set<Id> = Set(),
+  pub readonly entries: List<Entry> = [],
+}
+
+pub fn Drill.new(script: Script) -> Drill {
+  var drill = Drill { script, facts: Facts(script.facts) }
+  drill.start_timers(:start)
+  drill.run_due()
+  drill
+}
+
+// Returns false if the script has no such action, or the team has taken it already.
+pub fn Drill.act(edit self, id: Id) -> Bool {
+  claim if not result { identical(self, old self) }
+
+  action = @script.actions.first_where(it => it.id == id) else return false
+  if @done.has(id) { return false }
+  @done.add(id)
+  @record(:acted(id))
+  @change_facts(action.sets)
+  @start_timers(:action(id))
+  @run_due()
+  true
+}
+
+fn Drill.change_facts(edit self, states: [State]) {
+  for state in states {
+    if @facts.holds(state) { continue }
+    @facts.set(state)
+    @record(:changed(state))
+    @start_timers(:change(state))
+  }
+}
+
+// A cue that comes again doesn't restart a countdown, or repeat what has already happened.
+fn Drill.start_timers(edit self, cue: Cue) {
+  for (id, timing) in @script.timings() {
+    if timing.cue == cue and not @done.has(id) and not @timers.has(id) {
+      @timers[id] = @now + timing.delay
+    }
+  }
+}
+
+fn Drill.record(edit self, event: Event) { @entries.push(Entry { at: @now, event }) }

@@ -1,0 +1,67 @@
+// How a drill moves on when nobody does anything.
+part of drill
+
+// What waiting means: the clock visits every second, and runs whatever is due in it.
+pub fn Drill.wait_until(edit self, end: Seconds) {
+  while @now < end {
+    @now += 1
+    @run_due()
+  }
+}
+
+// Jumps from one timer to the next. It leaves the very same drill as waiting would, which includes
+// the order and the times of all that's in the log.
+pub fn Drill.skip_to(edit self, end: Seconds) {
+  claim same as Drill.wait_until
+
+  while @now < end {
+    invariant identical(self, Drill.wait_until.after(@now - old @now).self)
+
+    next = @next_stop(end)
+
+    // Someone who waits sees only the clock change until then.
+    prove every second in @now..next {
+      identical(Drill.wait_until.after(second - old @now).self, Drill { ..self, now: second })
+    }
+
+    @now = next
+    @run_due()
+  }
+}
+
+// The next second in which something is due, or `end` if that comes first.
+fn Drill.next_stop(self, end: Seconds) -> Seconds {
+  require @now < end
+  claim @now < result <= end
+  claim every second in @now + 1..result { not @has_due(second) }
+
+  max(@now + 1, min(@timers.values().min() else end, end))
+}
+
+fn Drill.has_due(self, second: Int) -> Bool { @timers.any((_, due) => due <= second) }
+
+fn Drill.is_due(self, id: Id) -> Bool { @timers.get(id) is some(due) and due <= @now }
+
+// Each consequence gets one turn, in the script's order. One that's cued after its turn waits for
+// the next second, so no ring of consequences can keep a second from ending.
+fn Drill.run_due(edit self) {
+  claim @now == old @now
+  claim if not (old self).has_due(@now) { identical(self, old self) }
+
+  if not @has_due(@now) { return }
+  for turn in 0..@script.consequences.size {
+    if @is_due(@script.consequences[turn].id) { @resolve(copy @script.consequences[turn]) }
+  }
+}
+
+fn Drill.resolve(edit self, consequence: Consequence) {
+  @timers.swap_remove(consequence.id)
+  if @facts.unmet(consequence.needs) is some(need) {
+    @record(:averted(consequence.id, need))
+    return
+  }
+
+  @done.add(consequence.id)
+  @record(:happened(consequence.id))
+  @change_facts(consequence.sets)
+}
