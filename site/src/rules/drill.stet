@@ -1,9 +1,10 @@
 // A drill at one second: its facts, what's counting down, and what has happened so far.
 import ./facts { Facts }
 import ./log { Entry, Event }
-import ./script { Consequence, Cue, Id, Script, State }
+import ./script { Consequence, Cue, Id, Inject, Script, State }
 import ./seconds { Seconds }
 
+part news
 part passing_time
 
 pub type Drill {
@@ -12,15 +13,18 @@ pub type Drill {
   pub readonly facts: Facts,
   // When each inject or consequence that has been cued will be due.
   pub readonly timers: Map<Id, Int> = Map(),
-  // The actions that have been taken, and the consequences that have happened.
+  // The actions that were taken, the consequences that happened and the injects that came due.
   pub readonly done: Set<Id> = Set(),
+  // The injects that are due, and haven't been read out or put aside.
+  pub readonly tray: List<Inject> = [],
+  pub readonly is_holding: Bool = false,
   pub readonly entries: List<Entry> = [],
 }
 
 pub fn Drill.new(script: Script) -> Drill {
   var drill = Drill { script, facts: Facts(script.facts) }
   drill.start_timers(:start)
-  drill.run_due()
+  drill.settle()
   drill
 }
 
@@ -34,7 +38,7 @@ pub fn Drill.act(edit self, id: Id) -> Bool {
   @record(:acted(id))
   @change_facts(action.sets)
   @start_timers(:action(id))
-  @run_due()
+  @settle()
   true
 }
 

@@ -1,37 +1,19 @@
-import ./script { Action, Fact, after, at, fine, trouble }
-
-const payments = 1
-const queue = 2
-const roll_back = 10
-const recovery = 20
-const overflow = 21
-
-const outage = Script {
-  title: "Outage",
-  facts: [
-    Fact { id: payments, name: "Payments", fine: "Up", trouble: "Down", starts_in_trouble: true },
-    Fact { id: queue, name: "Queue", fine: "Short", trouble: "Long" },
-  ],
-  actions: [Action { id: roll_back, title: "Roll back" }],
-  consequences: [
-    Consequence {
-      id: recovery,
-      title: "Recovery",
-      timing: after(:action(roll_back), 60),
-      sets: [fine(payments)],
-    },
-    Consequence {
-      id: overflow,
-      title: "Overflow",
-      timing: at(100),
-      needs: [trouble(payments)],
-      sets: [trouble(queue)],
-    },
-  ],
+import ./script { after, fine, trouble }
+import ./small_outage {
+  alarm, boss, complaint, outage, overflow, payments, queue, recovery, roll_back, switch_over,
+  thanks,
 }
 
-fn rolled_back_at(second: Seconds) -> List<(Int, Event)> {
+fn drill_at(second: Seconds) -> Drill {
   var drill = Drill(outage)
+  drill.skip_to(second)
+  drill
+}
+
+fn on_offer(drill: Drill) -> List<Text> { drill.offered().map(it => it.title) }
+
+fn rolled_back_at(second: Seconds) -> List<(Int, Event)> {
+  var drill = Drill(Script { ..outage, injects: [] })
   drill.skip_to(second)
   expect drill.act(roll_back)
   drill.skip_to(500)
@@ -65,6 +47,7 @@ test "an action is taken once, and only if it's in the script" {
 test "consequences that cue each other at once still come to an end" {
   drill = Drill(Script {
     ..outage,
+    injects: [],
     consequences: [
       Consequence { id: 20, title: "Start", sets: [trouble(queue)] },
       Consequence {
@@ -83,4 +66,56 @@ test "consequences that cue each other at once still come to an end" {
   })
 
   expect drill.done.size == 3 and drill.timers.is_empty() and drill.facts.holds(trouble(queue))
+}
+
+test "an inject is offered from the second that it's due, and is read out once" {
+  expect on_offer(drill_at(9)).is_empty()
+  var drill = drill_at(10)
+  expect on_offer(drill) == ["Alarm"] and not drill.read_out(complaint)
+  expect drill.read_out(alarm) and not drill.read_out(alarm)
+}
+
+test "a fix withdraws the news that's on offer, and the news that was still to come" {
+  var drill = drill_at(20)
+  expect drill.act(switch_over) and not drill.read_out(alarm)
+  drill.skip_to(40)
+  expect on_offer(drill).is_empty()
+  expect drill.entries.filter(it => it.event is :withdrawn(_, _)) == [
+    Entry { at: 20, event: :withdrawn(alarm, trouble(payments)) },
+    Entry { at: 30, event: :withdrawn(complaint, trouble(payments)) },
+  ]
+}
+
+test "news that waits is offered when a consequence makes it true" {
+  var drill = drill_at(5)
+  expect drill.act(roll_back)
+  drill.skip_to(64)
+  expect on_offer(drill) == ["Alarm", "Complaint"]
+  drill.skip_to(65)
+  expect on_offer(drill) == ["Thanks"]
+}
+
+test "only urgent news gets through a hold, and its countdown runs from the reading that cued it" {
+  var drill = drill_at(45)
+  expect drill.read_out(complaint) and drill.hold_news(true)
+  drill.skip_to(64)
+  expect on_offer(drill).is_empty()
+  drill.skip_to(65)
+  expect on_offer(drill) == ["Boss"]
+  expect drill.drop(boss) and drill.hold_news(false)
+  expect on_offer(drill) == ["Alarm"]
+}
+
+test "postponed news returns after a minute, if it's still true" {
+  var drill = drill_at(30)
+  expect drill.postpone(alarm) and drill.act(roll_back)
+  drill.skip_to(89)
+  expect on_offer(drill) == ["Complaint"]
+  drill.skip_to(90)
+  expect on_offer(drill) == ["Thanks"]
+
+  drill = drill_at(30)
+  expect drill.postpone(alarm)
+  drill.skip_to(90)
+  expect on_offer(drill) == ["Complaint", "Alarm"]
 }

@@ -7,5 +7,13 @@ pub type Event =
   | happened(consequence: Id)
   | averted(consequence: Id, unmet: State)
   | changed(State)
+  | came_due(inject: Id)
+  | held_back(inject: Id)
+  | waiting(inject: Id, unmet: State)
+  | withdrawn(inject: Id, unmet: State)
+  | postponed(inject: Id)
+  | dropped(inject: Id)
+  | read_out(inject: Id)
+  | holding(Bool)
 
 pub data Entry { at: Seconds, event: Event }

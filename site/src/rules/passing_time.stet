@@ -42,16 +42,25 @@ fn Drill.has_due(self, second: Int) -> Bool { @timers.any((_, due) => due <= sec
 
 fn Drill.is_due(self, id: Id) -> Bool { @timers.get(id) is some(due) and due <= @now }
 
-// Each consequence gets one turn, in the script's order. One that's cued after its turn waits for
-// the next second, so no ring of consequences can keep a second from ending.
 fn Drill.run_due(edit self) {
   claim @now == old @now
   claim if not (old self).has_due(@now) { identical(self, old self) }
 
-  if not @has_due(@now) { return }
+  if @has_due(@now) { @settle() }
+}
+
+// Each consequence gets one turn, in the script's order. One that's cued after its turn waits for
+// the next second, so no ring of consequences can keep a second from ending. Injects come last, so
+// that they're judged by the facts that those leave.
+fn Drill.settle(edit self) {
+  claim @now == old @now
+
   for turn in 0..@script.consequences.size {
     if @is_due(@script.consequences[turn].id) { @resolve(copy @script.consequences[turn]) }
   }
+
+  @fill_tray()
+  @review_tray()
 }
 
 fn Drill.resolve(edit self, consequence: Consequence) {

@@ -1,0 +1,116 @@
+// Which injects are offered to the facilitator, and what she can do with one.
+part of drill
+
+pub const postponement = 60
+
+// Why an inject that's due is, or isn't, offered.
+pub type Standing = offered | held_back | untrue(need: State)
+
+pub fn Drill.is_swamped(self) -> Bool { @is_holding }
+
+pub fn Drill.standing(self, inject: Inject) -> Standing {
+  if @facts.unmet(inject.needs) is some(need) { return :untrue(need) }
+  if @is_swamped() and not inject.is_urgent { :held_back } else { :offered }
+}
+
+// The injects to read out now, in the order that they came due. This is worked out afresh from the
+// facts, so there's no list that could go stale.
+pub fn Drill.offered(self) -> List<Inject> {
+  // No inject is offered that contradicts the current facts.
+  claim every inject in result {
+    every need in inject.needs { @facts.in_trouble.has(need.fact) == need.is_trouble }
+  }
+
+  // A swamped team gets only urgent news.
+  claim if @is_swamped() {
+    every inject in result { inject.is_urgent }
+  }
+
+  // Nothing else keeps back an inject that's due.
+  claim every inject in @tray {
+    if @facts.allow(inject.needs) and (inject.is_urgent or not @is_swamped()) { result.has(inject) }
+  }
+
+  @tray.filter(inject => @standing(inject) is :offered)
+}
+
+// The facilitator is never handed two cards that say opposite things about one fact.
+pub proof fn offers_agree(drill: Drill) {
+  claim every one in drill.offered() {
+    every other in drill.offered() {
+      every need in one.needs {
+        not other.needs.has(State { ..need, is_trouble: not need.is_trouble })
+      }
+    }
+  }
+}
+
+// Returns false if that inject isn't on offer, as when it was withdrawn just before the click.
+pub fn Drill.read_out(edit self, id: Id) -> Bool {
+  claim result == any inject in (old self).offered() { inject.id == id }
+  claim if not result { identical(self, old self) }
+
+  if not @offered().any(it => it.id == id) { return false }
+  @tray.retain(it => it.id != id)
+  @record(:read_out(id))
+  @start_timers(:reading(id))
+  @settle()
+  true
+}
+
+// The inject comes due again in a minute, and has to face the facts as they are then.
+pub fn Drill.postpone(edit self, id: Id) -> Bool {
+  if not @take_from_tray(id) { return false }
+  @timers[id] = @now + postponement
+  @record(:postponed(id))
+  true
+}
+
+pub fn Drill.drop(edit self, id: Id) -> Bool {
+  if not @take_from_tray(id) { return false }
+  @record(:dropped(id))
+  true
+}
+
+// The facilitator can see that a team is swamped before any count does.
+pub fn Drill.hold_news(edit self, is_holding: Bool) -> Bool {
+  if @is_holding == is_holding { return false }
+  @is_holding = is_holding
+  @record(:holding(is_holding))
+  @settle()
+  true
+}
+
+fn Drill.take_from_tray(edit self, id: Id) -> Bool {
+  position = @tray.find_where(it => it.id == id) else return false
+  _ = @tray.remove(position)
+  true
+}
+
+fn Drill.fill_tray(edit self) {
+  for inject in @script.injects.filter(it => @is_due(it.id)) {
+    @timers.swap_remove(inject.id)
+    @done.add(inject.id)
+    @record(:came_due(inject.id))
+    @tray.push(inject)
+  }
+}
+
+// Withdraws what's untrue and won't wait, and records the first time that each inject is kept back.
+fn Drill.review_tray(edit self) {
+  for inject in copy @tray {
+    match @standing(inject) {
+      :offered => {}
+      :held_back => @record_once(:held_back(inject.id))
+      :untrue(need) if inject.waits => @record_once(:waiting(inject.id, need))
+      :untrue(need) => {
+        @tray.retain(it => it.id != inject.id)
+        @record(:withdrawn(inject.id, need))
+      }
+    }
+  }
+}
+
+fn Drill.record_once(edit self, event: Event) {
+  if not @entries.any(it => it.event == event) { @record(event) }
+}
