@@ -1,6 +1,7 @@
 // A drill at one second: its facts, what's counting down, and what has happened so far.
 import ./facts { Facts }
 import ./log { Entry, Event }
+import ./responses { Responses }
 import ./script { Consequence, Cue, Id, Inject, Script, State }
 import ./seconds { Seconds }
 
@@ -17,6 +18,7 @@ pub type Drill {
   pub readonly done: Set<Id> = Set(),
   // The injects that are due, and haven't been read out or put aside.
   pub readonly tray: List<Inject> = [],
+  pub readonly responses: Responses = Responses(),
   pub readonly is_holding: Bool = false,
   pub readonly entries: List<Entry> = [],
 }
@@ -36,6 +38,7 @@ pub fn Drill.act(edit self, id: Id) -> Bool {
   if @done.has(id) { return false }
   @done.add(id)
   @record(:acted(id))
+  @responses.answer_by_action(id, @now)
   @change_facts(action.sets)
   @start_timers(:action(id))
   @settle()

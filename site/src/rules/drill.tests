@@ -1,7 +1,7 @@
 import ./script { after, fine, trouble }
 import ./small_outage {
-  alarm, boss, complaint, outage, overflow, payments, queue, recovery, roll_back, switch_over,
-  thanks,
+  alarm, apologize, boss, complaint, outage, overflow, payments, queue, recovery, roll_back,
+  switch_over, thanks,
 }
 
 fn drill_at(second: Seconds) -> Drill {
@@ -118,4 +118,46 @@ test "postponed news returns after a minute, if it's still true" {
   expect drill.postpone(alarm)
   drill.skip_to(90)
   expect on_offer(drill) == ["Complaint", "Alarm"]
+}
+
+fn response_times(drill: Drill) -> List<Int?> {
+  drill.responses.readings.map(it => it.response_time())
+}
+
+test "a response is timed from the reading to the first action that answers it" {
+  var drill = drill_at(25)
+  expect drill.read_out(alarm)
+  drill.skip_to(30)
+  expect drill.act(apologize) and response_times(drill) == [none]
+  drill.skip_to(42)
+  expect drill.act(roll_back)
+  drill.skip_to(50)
+  expect drill.act(switch_over) and not drill.mark_answered(alarm)
+  expect response_times(drill) == [17]
+}
+
+test "a clue that the team had already dealt with has no response time" {
+  var drill = drill_at(35)
+  expect drill.act(apologize) and drill.read_out(complaint)
+  expect drill.responses.readings.map(it => it.outcome) == [:anticipated]
+}
+
+test "unanswered clues swamp the team, until one is answered or set aside" {
+  var drill = Drill(Script { ..outage, capacity: 1 })
+  drill.skip_to(30)
+  expect drill.read_out(alarm) and on_offer(drill).is_empty()
+  expect match each(0..3) {
+    0 => drill.act(roll_back)
+    1 => drill.mark_answered(alarm)
+    else => drill.set_aside(alarm)
+  }
+
+  expect on_offer(drill) == ["Complaint"]
+}
+
+test "a clue that was set aside can still be answered" {
+  var drill = drill_at(10)
+  expect drill.read_out(alarm) and drill.set_aside(alarm)
+  drill.skip_to(70)
+  expect drill.act(roll_back) and response_times(drill) == [60]
 }

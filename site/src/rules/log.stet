@@ -14,6 +14,8 @@ pub type Event =
   | postponed(inject: Id)
   | dropped(inject: Id)
   | read_out(inject: Id)
+  | marked_answered(inject: Id)
+  | set_aside(inject: Id)
   | holding(Bool)
 
 pub data Entry { at: Seconds, event: Event }

@@ -6,7 +6,9 @@ pub const postponement = 60
 // Why an inject that's due is, or isn't, offered.
 pub type Standing = offered | held_back | untrue(need: State)
 
-pub fn Drill.is_swamped(self) -> Bool { @is_holding }
+pub fn Drill.is_swamped(self) -> Bool {
+  @is_holding or @responses.awaited().size >= @script.capacity
+}
 
 pub fn Drill.standing(self, inject: Inject) -> Standing {
   if @facts.unmet(inject.needs) is some(need) { return :untrue(need) }
@@ -26,7 +28,8 @@ pub fn Drill.offered(self) -> List<Inject> {
     every inject in result { inject.is_urgent }
   }
 
-  // Nothing else keeps back an inject that's due.
+  // Only what's due is offered, and nothing else keeps that back.
+  claim every inject in result { @tray.has(inject) }
   claim every inject in @tray {
     if @facts.allow(inject.needs) and (inject.is_urgent or not @is_swamped()) { result.has(inject) }
   }
@@ -50,8 +53,19 @@ pub fn Drill.read_out(edit self, id: Id) -> Bool {
   claim result == any inject in (old self).offered() { inject.id == id }
   claim if not result { identical(self, old self) }
 
-  if not @offered().any(it => it.id == id) { return false }
+  // Its stopwatch starts now, and the others are left alone.
+  claim if result {
+    @responses.readings.last() is some(reading)
+      and reading.inject == id
+      and reading.at == old @now
+      and @responses.readings == old @responses.readings + [reading]
+  }
+
+  claim @now == old @now
+
+  inject = @offered().first_where(it => it.id == id) else return false
   @tray.retain(it => it.id != id)
+  @responses.begin(id, inject.answers, @done, @now)
   @record(:read_out(id))
   @start_timers(:reading(id))
   @settle()
@@ -69,6 +83,19 @@ pub fn Drill.postpone(edit self, id: Id) -> Bool {
 pub fn Drill.drop(edit self, id: Id) -> Bool {
   if not @take_from_tray(id) { return false }
   @record(:dropped(id))
+  true
+}
+
+// This is for a response that the script didn't foresee.
+pub fn Drill.mark_answered(edit self, id: Id) -> Bool {
+  if not @responses.close(id, :answered(@now, none)) { return false }
+  @record(:marked_answered(id))
+  true
+}
+
+pub fn Drill.set_aside(edit self, id: Id) -> Bool {
+  if not @responses.close(id, :set_aside) { return false }
+  @record(:set_aside(id))
   true
 }
 

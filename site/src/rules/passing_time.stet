@@ -13,6 +13,7 @@ pub fn Drill.wait_until(edit self, end: Seconds) {
 // the order and the times of all that's in the log.
 pub fn Drill.skip_to(edit self, end: Seconds) {
   claim same as Drill.wait_until
+  claim @now == max(end, old @now) and identical(@responses, old @responses)
 
   while @now < end {
     invariant identical(self, Drill.wait_until.after(@now - old @now).self)
@@ -43,7 +44,7 @@ fn Drill.has_due(self, second: Int) -> Bool { @timers.any((_, due) => due <= sec
 fn Drill.is_due(self, id: Id) -> Bool { @timers.get(id) is some(due) and due <= @now }
 
 fn Drill.run_due(edit self) {
-  claim @now == old @now
+  claim @now == old @now and identical(@responses, old @responses)
   claim if not (old self).has_due(@now) { identical(self, old self) }
 
   if @has_due(@now) { @settle() }
@@ -53,7 +54,7 @@ fn Drill.run_due(edit self) {
 // the next second, so no ring of consequences can keep a second from ending. Injects come last, so
 // that they're judged by the facts that those leave.
 fn Drill.settle(edit self) {
-  claim @now == old @now
+  claim @now == old @now and identical(@responses, old @responses)
 
   for turn in 0..@script.consequences.size {
     if @is_due(@script.consequences[turn].id) { @resolve(copy @script.consequences[turn]) }

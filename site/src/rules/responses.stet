@@ -1,0 +1,70 @@
+// When each clue was read out, and how long the team then took. Nothing here is told when a clue
+// was due, so no response can be timed from that.
+import ./script { Id }
+import ./seconds { Seconds }
+
+pub type Outcome =
+  | not_needed   // The clue asks nothing of the team.
+  | anticipated  // They had dealt with it before they heard it.
+  | awaited
+  | set_aside  // It no longer weighs on the team, though they may yet answer it.
+  // There's no action if the facilitator marked it as answered herself.
+  | answered(at: Seconds, action: Id?)
+
+pub data Reading { key inject: Id, at: Seconds, answers: List<Id>, outcome: Outcome }
+
+pub fn Reading.is_unanswered(self) -> Bool { @outcome is :awaited | :set_aside }
+
+pub fn Reading.response_time(self) -> Int? {
+  :answered(answered_at, _) = @outcome else return none
+  answered_at - @at
+}
+
+pub type Responses { pub readonly readings: List<Reading> = [] }
+
+pub fn Responses.new() -> Responses { Responses {} }
+
+pub fn Responses.awaited(self) -> List<Reading> { @readings.filter(it => it.outcome is :awaited) }
+
+pub fn Responses.begin(edit self, inject: Id, answers: [Id], taken: Set<Id>, now: Seconds) {
+  outcome: Outcome = if answers.is_empty() {
+    :not_needed
+  } else if answers.any(it => taken.has(it)) {
+    :anticipated
+  } else {
+    :awaited
+  }
+
+  @readings.push(Reading { inject, at: now, answers, outcome })
+}
+
+pub fn Responses.answer_by_action(edit self, action: Id, now: Seconds) {
+  // It answers just the unanswered clues that name it, and changes no other time.
+  claim @readings.size == old @readings.size
+  claim every i, before in old @readings {
+    if before.is_unanswered() and before.answers.has(action) {
+      @readings[i] == Reading { ..before, outcome: :answered(now, action) }
+    } else {
+      @readings[i] == before
+    }
+  }
+
+  for edit reading in @readings {
+    if reading.is_unanswered() and reading.answers.has(action) {
+      reading.outcome = :answered(now, action)
+    }
+  }
+}
+
+// Returns false unless that clue is awaiting an answer.
+pub fn Responses.close(edit self, inject: Id, outcome: Outcome) -> Bool {
+  claim @readings.size == old @readings.size
+  claim every i, before in old @readings {
+    @readings[i].at == before.at and (before.outcome is :awaited or @readings[i] == before)
+  }
+
+  position =
+    @readings.find_where(it => it.inject == inject and it.outcome is :awaited) else return false
+  @readings[position].outcome = outcome
+  true
+}
