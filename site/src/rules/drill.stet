@@ -3,8 +3,9 @@ import ./facts { Facts }
 import ./log { Entry, Event }
 import ./responses { Responses }
 import ./script { Consequence, Cue, Id, Inject, Script, State }
-import ./seconds { Seconds }
+import ./seconds { Seconds, max_seconds }
 
+part moves
 part news
 part passing_time
 

@@ -17,5 +17,7 @@ pub type Event =
   | marked_answered(inject: Id)
   | set_aside(inject: Id)
   | holding(Bool)
+  | noted(Text)
+  | skipped(to: Seconds)
 
 pub data Entry { at: Seconds, event: Event }

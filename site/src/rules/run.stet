@@ -1,0 +1,88 @@
+// One sitting at the table: a script, a stopwatch and the moves that were made. Only this is saved.
+// The drill is worked out from it, so a reload or an undo can't leave one half changed.
+import json { Json }
+import ./drill { Drill, Move }
+import ./script { Script }
+import ./seconds { Seconds, max_seconds }
+
+type Milliseconds = Int where 0 <= it <= max_seconds * 1000
+
+pub data Step { at: Seconds, move: Move }
+
+pub type Watch = running(since: Moment) | paused | stopped
+
+pub type Run {
+  pub readonly script: Script,
+  pub readonly started_at: Moment,
+  pub readonly steps: List<Step> = [],
+  pub readonly watch: Watch,
+  // What the stopwatch showed when it was last started or stopped.
+  banked: Milliseconds = 0,
+}
+
+pub Run is Json
+
+pub fn Run.new(script: Script, now: Moment) -> Run {
+  Run { script, started_at: now, watch: :running(now) }
+}
+
+pub fn Run.time(self, now: Moment) -> Seconds { @elapsed(now) / 1000 }
+
+pub fn Run.drill_at(self, time: Seconds) -> Drill {
+  var drill = Drill(@script)
+  for step in @steps {
+    drill.skip_to(step.at)
+    _ = drill.play(step.move)
+  }
+
+  drill.skip_to(time)
+  drill
+}
+
+// The move is judged by the drill as it is at `now`, and not as it was last drawn.
+pub fn Run.play(edit self, move: Move, now: Moment) -> Bool {
+  claim if not result { identical(self, old self) }
+
+  var drill = @drill_at(@time(now))
+  at = drill.now
+  if @watch is :stopped or not drill.play(move) { return false }
+
+  @steps.push(Step { at, move })
+  @set_elapsed(max(@elapsed(now), drill.now * 1000), now)
+
+  // If the clock stood still after a reading, the team's thinking would go uncounted.
+  if move is :read_out(_) { @resume(now) }
+  true
+}
+
+// Takes back the latest move. The clock runs on, but loses any time that the move skipped.
+pub fn Run.undo(edit self, now: Moment) {
+  if @watch is :stopped { return }
+  step = @steps.pop() else return
+  if step.move is :skip(to) { @set_elapsed(@elapsed(now) - (to - step.at) * 1000, now) }
+}
+
+pub fn Run.pause(edit self, now: Moment) {
+  @set_elapsed(@elapsed(now), now)
+  if @watch is :running(_) { @watch = :paused }
+}
+
+pub fn Run.resume(edit self, now: Moment) {
+  if @watch is :paused { @watch = :running(now) }
+}
+
+pub fn Run.stop(edit self, now: Moment) {
+  @pause(now)
+  @watch = :stopped
+}
+
+// The device's clock may be set back, and the drill's mustn't then go back past a move.
+fn Run.elapsed(self, now: Moment) -> Milliseconds {
+  :running(since) = @watch else return @banked
+  @banked + (now - since).ms().clamp(0, max_seconds * 1000 - @banked)
+}
+
+fn Run.set_elapsed(edit self, elapsed: Int, now: Moment) {
+  @banked = elapsed.clamp(0, max_seconds * 1000)
+  if @watch is :running(_) { @watch = :running(now) }
+}
