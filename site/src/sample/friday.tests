@@ -1,0 +1,36 @@
+import ../rules/drill { Drill }
+import ../rules/references
+
+// Returns when payments changed, and whether that left them failing.
+fn payment_changes(plan: [(Int, Int)]) -> List<(Int, Bool)> {
+  var drill = Drill(sample), changes = List<(Int, Bool)>()
+  for (second, action) in plan {
+    drill.skip_to(second)
+    expect drill.act(action)
+  }
+
+  drill.skip_to(3600)
+  for entry in drill.entries {
+    if entry.event is :changed(state) and state.fact == payments {
+      changes.push((entry.at, state.is_trouble))
+    }
+  }
+
+  changes
+}
+
+expect references.flaw(sample) is none
+
+test "an early rollback ends the outage" {
+  expect payment_changes([(60, roll_back)]) == [(210, false)]
+}
+
+test "a restart only brings a respite" {
+  expect payment_changes([(60, system.restart)]) == [(105, false), (210, true)]
+}
+
+test "once Paylane is throttling, it takes both fixes, in either order" {
+  expect payment_changes([(600, roll_back)]).is_empty()
+  expect payment_changes([(600, roll_back), (800, stop_retries)]) == [(950, false)]
+  expect payment_changes([(600, stop_retries), (800, roll_back)]) == [(950, false)]
+}
