@@ -8,6 +8,10 @@ pub type Id = Int where 0 <= it <= 1_000_000_000
 // Something about the pretend system that's either fine or in trouble, with words for each.
 pub data Fact { key id: Id, name: Text, fine: Text, trouble: Text, starts_in_trouble: Bool = false }
 
+pub fn Fact.words(self, is_trouble: Bool) -> Str {
+  if is_trouble { @trouble } else { @fine }
+}
+
 // One of a fact's two states, such as "card payments are failing".
 pub data State { fact: Id, is_trouble: Bool }
 

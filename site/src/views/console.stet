@@ -1,0 +1,14 @@
+// The facilitator's screen during a drill.
+import ../rules/drill { Drill }
+import ./control_bar { ControlBar }
+import ./news_desk { NewsDesk }
+
+pub view DrillConsole(drill: Drill) {
+  <main class="console">
+    <h1 class="sr-only">{drill.script.title}</h1>
+    <ControlBar drill={drill}/>
+    <div class="desks">
+      <div class="desk"><NewsDesk drill={drill}/></div>
+    </div>
+  </main>
+}

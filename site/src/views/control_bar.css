@@ -1,0 +1,21 @@
+.control-bar {
+  display: flex;
+  flex-wrap: wrap;
+  align-items: center;
+  gap: 0.6rem 1.5rem;
+  padding: 0.7rem 1.2rem;
+  border-radius: 0.9rem;
+  background: var(--night);
+  color: var(--foreground);
+}
+
+.time { display: flex; align-items: center; gap: 0.8rem; --lamp: var(--fine); }
+.time.paused { --lamp: var(--held); }
+.clock { font: 700 2.3rem/1 var(--font-clock); }
+.paused .clock { color: var(--held); }
+.lamp { min-width: 4.6rem; color: var(--lamp); font-size: 0.8rem; }
+.lamp::before { content: "● " / ""; }
+
+@media (min-width: 60rem) {
+  .control-bar { position: sticky; top: calc(var(--look-bars) + 0.25rem); z-index: 2; }
+}

@@ -1,0 +1,25 @@
+// The clock, and the controls that pace the drill.
+import icons { Icon }
+import ../rules/drill { Drill }
+import ../rules/seconds { clock_text }
+import ../state/session
+
+pub view ControlBar(drill: Drill) {
+  <header class="control-bar dark">
+    <div class="time" class.paused={not session.is_running}>
+      <span class="clock" role="timer">{clock_text(drill.now)}</span>
+      <span class="lamp">
+        if session.is_running { "Running" } else { "Paused" }
+      </span>
+    </div>
+    <div class="row">
+      <button on.click={session.set_running(not session.is_running)}>
+        if session.is_running {
+          <Icon name={icons.pause}/>"Pause"
+        } else {
+          <Icon name={icons.play}/>"Resume"
+        }
+      </button>
+    </div>
+  </header>
+}

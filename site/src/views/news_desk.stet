@@ -1,0 +1,51 @@
+// The column of news: what to read out now.
+import icons { Icon }
+import ../rules/drill { Drill, Move }
+import ../rules/script { Inject }
+import ../state/session
+import ./parts { CueCard }
+
+pub view NewsDesk(drill: Drill) {
+  <section class="offered" tabindex="-1" aria-live="polite">
+    <h2 class="eyebrow">"Read out now"</h2>
+    for inject in drill.offered() { <Offer inject={inject}/> }
+  </section>
+}
+
+// The next card slides under the pointer, so a double click would act on that one too.
+fn play_once(click: PointerEvent, move: Move) {
+  if click.click_count <= 1 { session.play(move) }
+}
+
+view Offer(inject: Inject) {
+  <CueCard inject={inject}>
+    <p class="hint">
+      <strong class="title">{inject.title}</strong>
+      if inject.is_urgent { <span class="badge danger">"Urgent"</span> }
+      {inject.hint}
+    </p>
+    <footer class="row">
+      <button
+        class="primary"
+        aria-label="I've read it out: {inject.title}"
+        on.click={play_once(event, :read_out(inject.id))}
+      >
+        <Icon name={icons.check}/>"I've read it out"
+      </button>
+      <button
+        class="ghost"
+        aria-label="In a minute: {inject.title}"
+        on.click={play_once(event, :postpone(inject.id))}
+      >
+        "In a minute"
+      </button>
+      <button
+        class="ghost"
+        aria-label="Drop: {inject.title}"
+        on.click={play_once(event, :drop(inject.id))}
+      >
+        "Drop"
+      </button>
+    </footer>
+  </CueCard>
+}
