@@ -47,6 +47,22 @@ time { font-family: var(--font-clock); font-size: 0.9em; white-space: nowrap; }
 .panel > li + li { border-top: 1px solid var(--border); }
 .panel small { display: block; color: var(--muted-foreground); }
 
+/* One of a fact's two states. The mark tells them apart without color. */
+.state {
+  --tone: var(--fine);
+  padding: 0.1rem 0.55rem;
+  border-radius: 0.8rem;
+  background: color-mix(in srgb, var(--tone) 12%, transparent);
+  color: var(--tone);
+  font-size: 0.8rem;
+  font-weight: 600;
+  transition: color 0.4s, background-color 0.4s;
+}
+
+.state::before { content: "✓ " / ""; }
+.state.trouble { --tone: var(--trouble); }
+.state.trouble::before { content: "▲ " / ""; font-size: 0.8em; }
+
 .channel-alert { --channel: var(--trouble); }
 .channel-customer { --channel: light-dark(#a8327d, #f59ad0); }
 .channel-colleague { --channel: var(--team); }

@@ -1,6 +1,7 @@
 // The page's frame and its screens.
 import calls { CallError }
 import icons { Icon }
+import widgets/toasts
 import ./sample/friday
 import ./state/session
 import ./views/briefing { Briefing }
@@ -12,6 +13,7 @@ view Layout(children: view()) {
       <a class="brand" href="/"><Icon name={icons.siren}/>"Outage Drill"</a>
     </header>
     children()
+    <toasts.ToastList/>
   </div>
 }
 

@@ -1,4 +1,4 @@
-import test_tabs { wait }
+import test_tabs { css, wait }
 import ./facilitator { clock, on_offer, read_out, start_drill }
 
 with test_tabs
@@ -34,4 +34,41 @@ test "the clock keeps its time through a pause and a reload" {
   wait(5s)
   tab.reload()
   expect clock(tab) == "0:15"
+}
+
+test "an action changes the facts, and withdraws the card that it makes untrue" {
+  tab = start_drill()
+  wait(4m)
+  expect on_offer(tab).has("Called out in public")
+  tab.click("Update the status page")
+  expect not on_offer(tab).has("Called out in public")
+  expect tab.texts(css(".kept-back small")) == ["Withdrawn, since it needs Status page: all green"]
+  expect tab.texts(css(".facts .trouble")) == ["failing", "live", "on", "going ahead"]
+  expect tab.texts(css(".action time")) == ["4:00"]
+
+  tab.click("Update the status page")
+  expect on_offer(tab).has("Called out in public") and tab.count(css(".kept-back")) == 0
+}
+
+test "an action can't be unticked once its finding has been read out" {
+  tab = start_drill()
+  tab.click("Check recent deploys")
+  wait(20s)
+  read_out(tab, "This morning's release")
+  tab.click("Check recent deploys")
+  expect tab.is_checked("Check recent deploys")
+  expect tab.has_text(css(".toast"), "Undo that first.")
+}
+
+test "what's counting down is listed soonest first" {
+  tab = start_drill()
+  tab.click("Update the status page")
+  wait(10s)
+  tab.click("Roll back release 4.12")
+
+  // One 2:20 is the support queue draining, which the status page has cued.
+  expect tab.texts(css(".upcoming time")) == ["1:05", "2:00", "2:20", "2:20", "3:50", "4:50"]
+  expect tab.texts(css(".upcoming span"))[..2] == ["First complaint", "The rollback finishes"]
+  expect tab.texts(css(".upcoming small"))[4] == "Inject, only if Status page: all green"
+  expect tab.is_visible("and 6 more")
 }

@@ -46,6 +46,11 @@ pub fn Drill.act(edit self, id: Id) -> Bool {
   true
 }
 
+// When this first happened, if it has.
+pub fn Drill.time_of(self, event: Event) -> Seconds? {
+  @entries.first_where(it => it.event == event)?.at
+}
+
 fn Drill.change_facts(edit self, states: [State]) {
   for state in states {
     if @facts.holds(state) { continue }

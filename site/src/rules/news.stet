@@ -139,5 +139,5 @@ fn Drill.review_tray(edit self) {
 }
 
 fn Drill.record_once(edit self, event: Event) {
-  if not @entries.any(it => it.event == event) { @record(event) }
+  if @time_of(event) is none { @record(event) }
 }

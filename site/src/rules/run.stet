@@ -2,7 +2,7 @@
 // The drill is worked out from it, so a reload or an undo can't leave one half changed.
 import json { Json }
 import ./drill { Drill, Move }
-import ./script { Script }
+import ./script { Id, Script }
 import ./seconds { Seconds, max_seconds }
 
 type Milliseconds = Int where 0 <= it <= max_seconds * 1000
@@ -60,6 +60,27 @@ pub fn Run.undo(edit self, now: Moment) {
   if @watch is :stopped { return }
   step = @steps.pop() else return
   if step.move is :skip(to) { @set_elapsed(@elapsed(now) - (to - step.at) * 1000, now) }
+}
+
+// Takes back an action that was ticked by mistake, however long ago. Returns false if a later move
+// depends on it, since news that was read out on the strength of it can't be unsaid.
+pub fn Run.untick(edit self, action: Id) -> Bool {
+  claim if not result { identical(self, old self) }
+
+  others = @steps.filter(step => step.move != :act(action))
+  if @watch is :stopped or not can_replay(@script, others) { return false }
+  @steps = others
+  true
+}
+
+fn can_replay(script: Script, steps: [Step]) -> Bool {
+  var drill = Drill(script)
+  for step in steps {
+    drill.skip_to(step.at)
+    if not drill.play(step.move) { return false }
+  }
+
+  true
 }
 
 pub fn Run.pause(edit self, now: Moment) {

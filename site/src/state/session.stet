@@ -1,9 +1,10 @@
 // The drill that's under way, and those that have ended. Every tab shares them.
 import json { Json }
 import storage
+import widgets/toasts
 import ../rules/drill { Drill, Move }
 import ../rules/run { Run }
-import ../rules/script { Script }
+import ../rules/script { Id, Script }
 
 data Runs { current: Run? = none, ended: List<Run> = [] }
 Runs is Json
@@ -33,16 +34,25 @@ pub fn start(script: Script) {
   @runs.change(it => if it.current is none { it.current = fresh })
 }
 
-pub fn play(move: Move) {
-  @wall = Clock.now()
-  now = @wall
-  @runs.change(it => if edit it.current is some(current) { _ = current.play(move, now) })
+pub fn play(move: Move) { _ = change((current, now) => current.play(move, now)) }
+
+pub fn untick(action: Id) {
+  if change((current, _) => current.untick(action)) == false {
+    toasts.show("That action led to news that you've since used. Undo that first.")
+  }
 }
 
 pub fn set_running(is_running: Bool) {
-  @wall = Clock.now()
-  now = @wall
+  _ = change((current, now) => if is_running { current.resume(now) } else { current.pause(now) })
+}
+
+// Changes the newest saved run. The result is none if another tab has just ended it.
+fn change<R: Owned>(make_change: pure fn(edit Run, Moment) -> R) -> R? {
+  now = Clock.now()
+  @wall = now
   @runs.change(it => if edit it.current is some(current) {
-    if is_running { current.resume(now) } else { current.pause(now) }
+    some(make_change(edit current, now))
+  } else {
+    none
   })
 }

@@ -1,5 +1,7 @@
 // The facilitator's screen during a drill.
 import ../rules/drill { Drill }
+import ./action_list { ActionList }
+import ./backstage { FactList, UpcomingList }
 import ./control_bar { ControlBar }
 import ./news_desk { NewsDesk }
 
@@ -9,6 +11,8 @@ pub view DrillConsole(drill: Drill) {
     <ControlBar drill={drill}/>
     <div class="desks">
       <div class="desk"><NewsDesk drill={drill}/></div>
+      <div class="desk"><ActionList drill={drill}/></div>
+      <div class="desk"><FactList drill={drill}/><UpcomingList drill={drill}/></div>
     </div>
   </main>
 }

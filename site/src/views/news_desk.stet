@@ -1,6 +1,7 @@
-// The column of news: what to read out now.
+// The column of news: what to read out now, and what's being kept back.
 import icons { Icon }
 import ../rules/drill { Drill, Move }
+import ../rules/outlook { KeptBack }
 import ../rules/script { Inject }
 import ../state/session
 import ./parts { CueCard }
@@ -10,6 +11,7 @@ pub view NewsDesk(drill: Drill) {
     <h2 class="eyebrow">"Read out now"</h2>
     for inject in drill.offered() { <Offer inject={inject}/> }
   </section>
+  <KeptBackList items={outlook.kept_back(drill)}/>
 }
 
 // The next card slides under the pointer, so a double click would act on that one too.
@@ -48,4 +50,22 @@ view Offer(inject: Inject) {
       </button>
     </footer>
   </CueCard>
+}
+
+view KeptBackList(items: [KeptBack]) {
+  if items.is_empty() { return }
+  <section>
+    <h2 class="eyebrow">"Kept from the team"</h2>
+    <ul class="panel kept-back">
+      for item in items {
+        <li>
+          <Icon name={if item.is_withdrawn { icons.ban } else { icons.hourglass }}/>
+          <div>
+            <span class.withdrawn={item.is_withdrawn}>{item.title}</span>
+            <small>{item.reason}</small>
+          </div>
+        </li>
+      }
+    </ul>
+  </section>
 }

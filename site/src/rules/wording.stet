@@ -1,0 +1,29 @@
+// Puts the parts of a script into words.
+import ./script { Cue, Id, Script, State, Timing }
+import ./seconds { clock_text }
+
+// The title of an action, an inject or a consequence.
+pub fn title_of(script: Script, id: Id) -> Text {
+  if script.actions.first_where(it => it.id == id) is some(action) { return action.title }
+  if script.injects.first_where(it => it.id == id) is some(inject) { return inject.title }
+  script.consequences.first_where(it => it.id == id)?.title else "Something deleted"
+}
+
+pub fn state_text(script: Script, state: State) -> Text {
+  fact = script.facts.first_where(it => it.id == state.fact) else return "A deleted fact"
+  "{fact.name}: {fact.words(state.is_trouble)}"
+}
+
+pub fn cue_text(script: Script, cue: Cue) -> Text {
+  match cue {
+    :start => "the start"
+    :action(id) => "“{title_of(script, id)}”"
+    :reading(id) => "reading out “{title_of(script, id)}”"
+    :change(state) => "the change to “{state_text(script, state)}”"
+  }
+}
+
+pub fn timing_text(script: Script, timing: Timing) -> Text {
+  delay = clock_text(timing.delay)
+  if timing.cue is :start { "At {delay}" } else { "{delay} after {cue_text(script, timing.cue)}" }
+}
