@@ -72,3 +72,36 @@ test "what's counting down is listed soonest first" {
   expect tab.texts(css(".upcoming small"))[4] == "Inject, only if Status page: all green"
   expect tab.is_visible("and 6 more")
 }
+
+test "a clue's stopwatch starts when it's read, and stops at the action that answers it" {
+  tab = start_drill()
+  wait(40s)
+  read_out(tab, "The pager goes off")
+  wait(12s)
+  tab.click("Call Paylane")
+  expect tab.texts(css(".stopwatch")) == ["0:12"] and tab.is_visible("Read at 0:40")
+  tab.click("Declare an incident")
+  expect tab.count(css(".stopwatch")) == 0
+}
+
+test "a third open clue holds back the news, until one is closed" {
+  tab = start_drill()
+  wait(4m)
+  read_out(tab, "The pager goes off")
+  read_out(tab, "First complaint")
+  expect tab.is_visible("Coping, 2 of 3 open")
+  read_out(tab, "Called out in public")
+  expect tab.is_visible("Swamped, 3 of 3 open") and on_offer(tab).is_empty()
+  expect tab.texts(css(".kept-back span")) == ["A confident guess"]
+  tab.click("{each("Answered", "Set aside")}: First complaint")
+  expect on_offer(tab) == ["A confident guess"]
+}
+
+test "holding the news lets only what's urgent through" {
+  tab = start_drill()
+  tab.click("Hold the news")
+  wait(75s)
+  expect on_offer(tab) == ["The pager goes off"]
+  tab.click("Hold the news")
+  expect on_offer(tab).size == 2
+}

@@ -91,6 +91,8 @@ pub fn at(delay: Seconds) -> Timing { Timing { delay } }
 
 pub fn after(cue: Cue, delay: Seconds) -> Timing { Timing { cue, delay } }
 
+pub fn Script.inject(self, id: Id) -> read Inject? { @injects.first_where(it => it.id == id) }
+
 // The id and timing of everything that's counted down to.
 pub fn Script.timings(self) -> List<(Id, Timing)> {
   @consequences.map(it => (it.id, it.timing)) + @injects.map(it => (it.id, it.timing))

@@ -5,7 +5,7 @@ import ./seconds { clock_text }
 // The title of an action, an inject or a consequence.
 pub fn title_of(script: Script, id: Id) -> Text {
   if script.actions.first_where(it => it.id == id) is some(action) { return action.title }
-  if script.injects.first_where(it => it.id == id) is some(inject) { return inject.title }
+  if script.inject(id) is some(inject) { return inject.title }
   script.consequences.first_where(it => it.id == id)?.title else "Something deleted"
 }
 

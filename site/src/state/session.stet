@@ -36,6 +36,11 @@ pub fn start(script: Script) {
 
 pub fn play(move: Move) { _ = change((current, now) => current.play(move, now)) }
 
+// The next card slides under the pointer, so a double click would act on that one too.
+pub fn play_once(click: PointerEvent, move: Move) {
+  if click.click_count <= 1 { play(move) }
+}
+
 pub fn untick(action: Id) {
   if change((current, _) => current.untick(action)) == false {
     toasts.show("That action led to news that you've since used. Undo that first.")

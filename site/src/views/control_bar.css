@@ -16,6 +16,12 @@
 .lamp { min-width: 4.6rem; color: var(--lamp); font-size: 0.8rem; }
 .lamp::before { content: "● " / ""; }
 
+.load { display: grid; gap: 0.3rem; min-width: 8.5rem; font-size: 0.8rem; --pip: var(--team); }
+.load.swamped { color: var(--held); --pip: var(--held); }
+.pips { display: flex; gap: 3px; }
+.pips > i { flex: 1; height: 0.45rem; border-radius: 3px; background: #fff3; transition: background-color 0.3s; }
+.pips > .lit { background: var(--pip); }
+
 @media (min-width: 60rem) {
   .control-bar { position: sticky; top: calc(var(--look-bars) + 0.25rem); z-index: 2; }
 }

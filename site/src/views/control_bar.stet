@@ -21,5 +21,29 @@ pub view ControlBar(drill: Drill) {
         }
       </button>
     </div>
+    <TeamLoad drill={drill}/>
   </header>
+}
+
+view TeamLoad(drill: Drill) {
+  open = drill.responses.awaited().size
+
+  <div class="load" class.swamped={drill.is_swamped()}>
+    <div class="pips" aria-hidden="true">
+      for pip in 0..max(open, drill.script.capacity) { <i class.lit={pip < open}></i> }
+    </div>
+    <span role="status">
+      if drill.is_swamped() { "Swamped" } else { "Coping" }
+      ", {open} of {drill.script.capacity} open"
+    </span>
+  </div>
+  <label>
+    <input
+      type="checkbox"
+      role="switch"
+      checked={drill.is_holding}
+      on.change={session.play(:hold_news(checked))}
+    />
+    "Hold the news"
+  </label>
 }

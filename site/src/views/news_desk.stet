@@ -4,6 +4,7 @@ import ../rules/drill { Drill, Move }
 import ../rules/outlook { KeptBack }
 import ../rules/script { Inject }
 import ../state/session
+import ./open_clues { OpenClues }
 import ./parts { CueCard }
 
 pub view NewsDesk(drill: Drill) {
@@ -11,12 +12,8 @@ pub view NewsDesk(drill: Drill) {
     <h2 class="eyebrow">"Read out now"</h2>
     for inject in drill.offered() { <Offer inject={inject}/> }
   </section>
+  <OpenClues drill={drill}/>
   <KeptBackList items={outlook.kept_back(drill)}/>
-}
-
-// The next card slides under the pointer, so a double click would act on that one too.
-fn play_once(click: PointerEvent, move: Move) {
-  if click.click_count <= 1 { session.play(move) }
 }
 
 view Offer(inject: Inject) {
@@ -30,21 +27,21 @@ view Offer(inject: Inject) {
       <button
         class="primary"
         aria-label="I've read it out: {inject.title}"
-        on.click={play_once(event, :read_out(inject.id))}
+        on.click={session.play_once(event, :read_out(inject.id))}
       >
         <Icon name={icons.check}/>"I've read it out"
       </button>
       <button
         class="ghost"
         aria-label="In a minute: {inject.title}"
-        on.click={play_once(event, :postpone(inject.id))}
+        on.click={session.play_once(event, :postpone(inject.id))}
       >
         "In a minute"
       </button>
       <button
         class="ghost"
         aria-label="Drop: {inject.title}"
-        on.click={play_once(event, :drop(inject.id))}
+        on.click={session.play_once(event, :drop(inject.id))}
       >
         "Drop"
       </button>
