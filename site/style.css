@@ -6,7 +6,7 @@
   --radius: 0.55rem;
   --font-heading: "Iowan Old Style", Charter, Georgia, "Liberation Serif", serif;
   --font-clock: ui-monospace, "SF Mono", Consolas, "DejaVu Sans Mono", monospace;
-  --night: #1d2433;
+  --night: #1c1917;
 }
 
 /* These are declared again under .dark, so that they follow a part of the page that's always dark. */

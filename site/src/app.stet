@@ -2,6 +2,7 @@
 import calls { CallError }
 import icons { Icon }
 import widgets/toasts
+import widgets/tooltips
 import ./sample/friday
 import ./state/session
 import ./views/briefing { Briefing }
@@ -14,6 +15,7 @@ view Layout(children: view()) {
     </header>
     children()
     <toasts.ToastList/>
+    <tooltips.Tooltips/>
   </div>
 }
 

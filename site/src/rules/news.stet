@@ -10,6 +10,8 @@ pub fn Drill.is_swamped(self) -> Bool {
   @is_holding or @responses.awaited().size >= @script.capacity
 }
 
+pub fn Drill.is_team_idle(self) -> Bool { not @is_holding and @responses.awaited().is_empty() }
+
 pub fn Drill.standing(self, inject: Inject) -> Standing {
   if @facts.unmet(inject.needs) is some(need) { return :untrue(need) }
   if @is_swamped() and not inject.is_urgent { :held_back } else { :offered }

@@ -55,6 +55,10 @@ pub fn Run.play(edit self, move: Move, now: Moment) -> Bool {
   true
 }
 
+pub fn Run.skip_lull(edit self, now: Moment) -> Bool {
+  @drill_at(@time(now)).end_of_lull() is some(end) and @play(:skip(end), now)
+}
+
 // Takes back the latest move. The clock runs on, but loses any time that the move skipped.
 pub fn Run.undo(edit self, now: Moment) {
   if @watch is :stopped { return }
@@ -81,6 +85,12 @@ fn can_replay(script: Script, steps: [Step]) -> Bool {
   }
 
   true
+}
+
+// The drill's time when the latest move was over.
+pub fn Run.last_active(self) -> Seconds {
+  step = @steps.last() else return 0
+  if step.move is :skip(to) { to } else { step.at }
 }
 
 pub fn Run.pause(edit self, now: Moment) {

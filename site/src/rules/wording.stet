@@ -1,4 +1,5 @@
 // Puts the parts of a script into words.
+import ./drill { Move }
 import ./script { Cue, Id, Script, State, Timing }
 import ./seconds { clock_text }
 
@@ -26,4 +27,19 @@ pub fn cue_text(script: Script, cue: Cue) -> Text {
 pub fn timing_text(script: Script, timing: Timing) -> Text {
   delay = clock_text(timing.delay)
   if timing.cue is :start { "At {delay}" } else { "{delay} after {cue_text(script, timing.cue)}" }
+}
+
+pub fn move_text(script: Script, move: Move) -> Text {
+  match move {
+    :act(id) => "ticking “{title_of(script, id)}”"
+    :read_out(id) => "reading “{title_of(script, id)}”"
+    :postpone(id) => "putting off “{title_of(script, id)}”"
+    :drop(id) => "dropping “{title_of(script, id)}”"
+    :mark_answered(id) => "answering “{title_of(script, id)}”"
+    :set_aside(id) => "setting aside “{title_of(script, id)}”"
+    :hold_news(true) => "holding the news"
+    :hold_news(false) => "releasing the news"
+    :note(_) => "the note"
+    :skip(to) => "the skip to {clock_text(to)}"
+  }
 }

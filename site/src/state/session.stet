@@ -4,7 +4,11 @@ import storage
 import widgets/toasts
 import ../rules/drill { Drill, Move }
 import ../rules/run { Run }
+import ../rules/wording { move_text }
 import ../rules/script { Id, Script }
+
+// How many seconds of quiet make a lull that the page may skip by itself.
+pub const patience = 20
 
 data Runs { current: Run? = none, ended: List<Run> = [] }
 Runs is Json
@@ -14,10 +18,30 @@ live runs = storage.slot("runs", Runs {}, area: :unsent, on.outside_change: @wal
 // The device's time, as of the latest tick or move.
 var wall = Clock.now()
 
+pub var skips_lulls = false
+
 live time = @runs.value.current?.time(@wall) else 0
 pub live drill: Drill? = @runs.value.current?.drill_at(@time)
 pub live is_running = @runs.value.current?.watch is some(:running(_))
+pub live end_of_lull = @drill?.end_of_lull()
+pub live last_move = @runs.value.current?.steps.last()?.move
 pub live ended = @runs.value.ended
+
+// The seconds until the page skips by itself. It won't while the team has a clue to think about.
+pub live auto_skip_in: Int? = if @skips_lulls
+    and @is_running
+    and @end_of_lull is not none
+    and @drill?.is_team_idle() == true {
+  max(0, (@runs.value.current?.last_active() else 0) + patience - @time)
+} else {
+  none
+}
+
+task skip_lulls {
+  restart on @auto_skip_in
+
+  if @auto_skip_in == 0 { skip() }
+}
 
 task tick {
   run while @is_running
@@ -39,6 +63,20 @@ pub fn play(move: Move) { _ = change((current, now) => current.play(move, now)) 
 // The next card slides under the pointer, so a double click would act on that one too.
 pub fn play_once(click: PointerEvent, move: Move) {
   if click.click_count <= 1 { play(move) }
+}
+
+pub fn skip() { _ = change((current, now) => current.skip_lull(now)) }
+
+pub fn set_skips_lulls(is_on: Bool) { @skips_lulls = is_on }
+
+pub fn undo() {
+  move = copy (@last_move else return)
+  script = @drill?.script else return
+  toasts.show("Undid {move_text(script, move)}.")
+
+  // Otherwise the page would at once make the same skip again.
+  if move is :skip(_) { @skips_lulls = false }
+  _ = change((current, now) => current.undo(now))
 }
 
 pub fn untick(action: Id) {

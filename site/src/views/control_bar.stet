@@ -2,6 +2,7 @@
 import icons { Icon }
 import ../rules/drill { Drill }
 import ../rules/seconds { clock_text }
+import ../rules/wording { move_text }
 import ../state/session
 
 pub view ControlBar(drill: Drill) {
@@ -19,6 +20,20 @@ pub view ControlBar(drill: Drill) {
         } else {
           <Icon name={icons.play}/>"Resume"
         }
+      </button>
+      <button
+        disabled={session.end_of_lull is none}
+        on.click={if event.click_count <= 1 { session.skip() }}
+      >
+        <Icon name={icons.fast_forward}/>"Skip ahead"
+      </button>
+      <button
+        class="ghost"
+        disabled={session.last_move is none}
+        data-tip={session.last_move.map(it => "Undo {move_text(drill.script, it)}")}
+        on.click={session.undo()}
+      >
+        <Icon name={icons.undo_2}/>"Undo"
       </button>
     </div>
     <TeamLoad drill={drill}/>

@@ -3,17 +3,21 @@ import icons { Icon }
 import ../rules/drill { Drill, Move }
 import ../rules/outlook { KeptBack }
 import ../rules/script { Inject }
+import ../rules/seconds { clock_text }
 import ../state/session
 import ./open_clues { OpenClues }
 import ./parts { CueCard }
 
 pub view NewsDesk(drill: Drill) {
-  <section class="offered" tabindex="-1" aria-live="polite">
+  <section>
     <h2 class="eyebrow">"Read out now"</h2>
-    for inject in drill.offered() { <Offer inject={inject}/> }
+    <div class="offered" tabindex="-1" aria-live="polite">
+      for inject in drill.offered() { <Offer inject={inject}/> }
+    </div>
+    if drill.offered().is_empty() { <Lull drill={drill}/> }
   </section>
-  <OpenClues drill={drill}/>
   <KeptBackList items={outlook.kept_back(drill)}/>
+  <OpenClues drill={drill}/>
 }
 
 view Offer(inject: Inject) {
@@ -47,6 +51,39 @@ view Offer(inject: Inject) {
       </button>
     </footer>
   </CueCard>
+}
+
+view Lull(drill: Drill) {
+  <div class="lull">
+    <p>
+      if drill.is_swamped() { "Let the team catch up." } else { "Nothing to read just now." }
+    </p>
+    if session.end_of_lull is some(end) {
+      <span class="muted">"The next thing happens in {clock_text(end - drill.now)}."</span>
+      <div class="row">
+        <button
+          class.primary={drill.is_team_idle()}
+          on.click={if event.click_count <= 1 { session.skip() }}
+        >
+          <Icon name={icons.fast_forward}/>"Skip to {clock_text(end)}"
+        </button>
+        <label data-tip="After {session.patience} quiet seconds with no clue open">
+          <input
+            type="checkbox"
+            role="switch"
+            checked={session.skips_lulls}
+            on.change={session.set_skips_lulls(checked)}
+          />
+          "Skip lulls for me"
+        </label>
+        if session.auto_skip_in is some(seconds) and seconds < end - drill.now {
+          <span class="badge primary">"in {seconds} s"</span>
+        }
+      </div>
+    } else {
+      <span class="muted">"Nothing more will happen until you or the team act."</span>
+    }
+  </div>
 }
 
 view KeptBackList(items: [KeptBack]) {
