@@ -42,7 +42,8 @@ test "an action changes the facts, and withdraws the card that it makes untrue" 
   expect on_offer(tab).has("Called out in public")
   tab.click("Update the status page")
   expect not on_offer(tab).has("Called out in public")
-  expect tab.texts(css(".kept-back small")) == ["Withdrawn, since it needs Status page: all green"]
+  expect tab.texts(css(".kept-back small"))
+    == ["Withdrawn, since it needs Status page: out of date"]
   expect tab.texts(css(".facts .trouble")) == ["failing", "live", "on", "going ahead"]
   expect tab.texts(css(".action time")) == ["4:00"]
 
@@ -69,7 +70,7 @@ test "what's counting down is listed soonest first" {
   // One 2:20 is the support queue draining, which the status page has cued.
   expect tab.texts(css(".upcoming time")) == ["1:05", "2:00", "2:20", "2:20", "3:50", "4:50"]
   expect tab.texts(css(".upcoming span"))[..2] == ["First complaint", "The rollback finishes"]
-  expect tab.texts(css(".upcoming small"))[4] == "Inject, only if Status page: all green"
+  expect tab.texts(css(".upcoming small"))[4] == "Inject, only if Status page: out of date"
   expect tab.is_visible("and 6 more")
 }
 

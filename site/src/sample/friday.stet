@@ -109,7 +109,7 @@ const findings: List<Inject> = [
     title: "This morning's release",
     channel: :finding,
     source: "The deploy log",
-    words: "Release 4.12 went out at 11:40. One line of it cuts the payment timeout to two seconds.",
+    words: "Release 4.12 went out this morning. One line of it cuts the payment timeout to two seconds.",
     hint: "This is the cause. A rollback takes two minutes.",
     timing: after(:action(check_deploys), 20),
     needs: [trouble(release)],

@@ -40,7 +40,7 @@ pub const facts: List<Fact> = [
   ailing(retries, "Automatic retries", "off", "on"),
   healthy(provider, "Paylane", "accepting us", "throttling us"),
   healthy(double_charges, "Double charges", "none owed", "owed back"),
-  ailing(status_page, "Status page", "up to date", "all green"),
+  ailing(status_page, "Status page", "up to date", "out of date"),
   healthy(support, "Support queue", "coping", "overflowing"),
   ailing(sale_email, "Sale email", "stopped", "going ahead"),
   healthy(traffic, "Traffic", "normal", "surging"),

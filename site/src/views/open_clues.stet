@@ -30,7 +30,7 @@ view OpenClue(drill: Drill, reading: Reading) {
     </header>
     <p>{inject.words}</p>
     <footer class="row">
-      <small>"Answered by {locale.list(answers, :disjunction)}"</small>
+      <small>"Stops at {locale.list(answers, :disjunction)}"</small>
       <button
         class="small"
         aria-label="Answered: {inject.title}"
