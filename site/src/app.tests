@@ -134,3 +134,19 @@ test "the page skips a lull by itself only once the team has nothing open" {
   wait(2s)
   expect clock(tab) == "0:52" and not tab.is_checked("Skip lulls for me")
 }
+
+test "notes join the latest lines of the story, newest first" {
+  tab = start_drill()
+  read_out(tab, "The pager goes off")
+  wait(7s)
+  tab.click("Answered: The pager goes off")
+  expect tab.is_disabled("Add note")
+  tab.type("Note for the debrief", "Nobody took charge")
+  tab.click("Add note")
+  expect tab.value("Note for the debrief") == ""
+  expect tab.texts(css(".story span")) == [
+    "Nobody took charge",
+    "Something unscripted, which answered “The pager goes off” in 0:07",
+    "The pager goes off",
+  ]
+}

@@ -15,6 +15,8 @@ pub fn Fact.words(self, is_trouble: Bool) -> Str {
 // One of a fact's two states, such as "card payments are failing".
 pub data State { fact: Id, is_trouble: Bool }
 
+pub fn State.opposite(self) -> State { State { ..self, is_trouble: not @is_trouble } }
+
 // What starts the countdown to an inject or a consequence.
 pub type Cue = start | action(Id) | reading(Id) | change(State)
 

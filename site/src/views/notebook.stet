@@ -1,0 +1,34 @@
+// A field for the facilitator's notes, above the latest lines of the story.
+import ../rules/drill { Drill }
+import ../rules/story
+import ../state/session
+import ./story_list { StoryList }
+
+const most_lines = 6
+
+pub view Notebook(drill: Drill) {
+  var note = ""
+  live newest_first = story.tell(drill).reversed()
+
+  fn add_note() {
+    session.play(:note(@note))
+    @note = ""
+  }
+
+  <section>
+    <h2 class="eyebrow">"Just now"</h2>
+    <form on.submit={add_note()}>
+      <div class="input">
+        <input
+          id="note"
+          aria-label="Note for the debrief"
+          placeholder="Jot a note for the debrief"
+          autocomplete="off"
+          value={edit @note}
+        />
+        <button class="small ghost" disabled={@note.is_blank()}>"Add note"</button>
+      </div>
+    </form>
+    <StoryList lines={@newest_first[..min(most_lines, @newest_first.size)]}/>
+  </section>
+}
