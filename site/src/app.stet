@@ -1,19 +1,33 @@
 // The page's frame and its screens.
 import calls { CallError }
 import icons { Icon }
+import router
+import widgets/dialog
 import widgets/toasts
 import widgets/tooltips
+import ./views/debrief_sheet { DebriefSheet }
 import ./sample/friday
 import ./state/session
 import ./views/briefing { Briefing }
 import ./views/console { DrillConsole }
 
 view Layout(children: view()) {
+  live screen: Text = router.segments().first() else ""
+
   <div class="shell">
     <header>
       <a class="brand" href="/"><Icon name={icons.siren}/>"Outage Drill"</a>
+      <nav>
+        <a href="/" aria-current={if @screen == "" { "page" }}>
+          <Icon name={icons.timer}/>"Drill"
+        </a>
+        <a href="/debrief" aria-current={if @screen == "debrief" { "page" }}>
+          <Icon name={icons.chart_gantt}/>"Debrief"
+        </a>
+      </nav>
     </header>
     children()
+    <dialog.ConfirmDialog/>
     <toasts.ToastList/>
     <tooltips.Tooltips/>
   </div>
@@ -26,6 +40,21 @@ view DrillScreen() at "/" in Layout {
   } else {
     <Briefing script={friday.sample} on.start={session.start(friday.sample)}/>
   }
+}
+
+view DebriefScreen() at "/debrief" in Layout {
+  <title>"Debrief · Outage Drill"</title>
+  <main class="flow">
+    if session.ended.last() is some(sitting) {
+      <DebriefSheet sitting={sitting}/>
+    } else {
+      <div class="empty">
+        <h1>"No drill has ended yet"</h1>
+        <p>"When one does, its timeline and the team's response times will be here."</p>
+        <a class="button primary" href="/">"Go to the drill"</a>
+      </div>
+    }
+  </main>
 }
 
 view Lost(error: CallError) at else in Layout {

@@ -1,5 +1,5 @@
 // Steps that the page tests share.
-import test_tabs { BrowserTab, css, open_tab }
+import test_tabs { BrowserTab, css, open_tab, wait }
 
 pub fn start_drill() -> BrowserTab {
   tab = open_tab("/")
@@ -12,3 +12,26 @@ pub fn read_out(tab: BrowserTab, title: Str) { tab.click("I've read it out: {tit
 pub fn on_offer(tab: BrowserTab) -> List<Text> { tab.texts(css(".offered .title")) }
 
 pub fn clock(tab: BrowserTab) -> Text { tab.texts(css(".clock")).join("") }
+
+pub fn end_drill(tab: BrowserTab) {
+  tab.click("End drill")
+  tab.click("End and debrief")
+}
+
+// Each comment gives the time on the drill's clock.
+pub fn play_short_drill() -> BrowserTab {
+  tab = start_drill()
+  wait(30s)
+  read_out(tab, "The pager goes off")  // 0:30
+  wait(20s)
+  tab.click("Declare an incident")  // 0:50
+  tab.click("Skip ahead")           // 1:15
+  wait(10s)
+  read_out(tab, "First complaint")  // 1:25
+  wait(100s)
+  tab.click("Update the status page")  // 3:05
+  tab.click("Drop: A confident guess")
+  wait(65s)
+  end_drill(tab)  // 4:10
+  tab
+}

@@ -39,6 +39,9 @@ pub fn Run.drill_at(self, time: Seconds) -> Drill {
   drill
 }
 
+// The drill as it was when the run stopped.
+pub fn Run.final_drill(self) -> Drill { @drill_at(@banked / 1000) }
+
 // The move is judged by the drill as it is at `now`, and not as it was last drawn.
 pub fn Run.play(edit self, move: Move, now: Moment) -> Bool {
   claim if not result { identical(self, old self) }

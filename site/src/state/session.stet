@@ -58,6 +58,15 @@ pub fn start(script: Script) {
   @runs.change(it => if it.current is none { it.current = fresh })
 }
 
+pub fn finish() {
+  now = Clock.now()
+  @runs.change(it => {
+    var current = it.current.take() else return
+    current.stop(now)
+    it.ended.push(current)
+  })
+}
+
 pub fn play(move: Move) { _ = change((current, now) => current.play(move, now)) }
 
 // The next card slides under the pointer, so a double click would act on that one too.

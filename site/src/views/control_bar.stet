@@ -1,9 +1,21 @@
 // The clock, and the controls that pace the drill.
 import icons { Icon }
+import router
+import widgets/dialog
 import ../rules/drill { Drill }
 import ../rules/seconds { clock_text }
 import ../rules/wording { move_text }
 import ../state/session
+
+action end_drill() {
+  skip if running
+
+  detail = "It can't be resumed afterward."
+  if await dialog.confirm("End the drill?", detail: detail, accept: "End and debrief") {
+    session.finish()
+    router.push("/debrief")
+  }
+}
 
 pub view ControlBar(drill: Drill) {
   <header class="control-bar dark">
@@ -37,6 +49,7 @@ pub view ControlBar(drill: Drill) {
       </button>
     </div>
     <TeamLoad drill={drill}/>
+    <button class="end" on.click={end_drill()}><Icon name={icons.flag}/>"End drill"</button>
   </header>
 }
 

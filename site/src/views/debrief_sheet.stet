@@ -1,0 +1,72 @@
+// What the team talks over once a drill has ended.
+import locale
+import ../rules/debrief
+import ../rules/drill { Drill }
+import ../rules/run { Run }
+import ../rules/seconds { clock_text }
+import ../rules/story
+import ../rules/wording { title_of }
+import ./clue_table { ClueTable }
+import ./story_list { StoryList }
+
+pub view DebriefSheet(sitting: Run) {
+  var shows_backstage = true
+  live drill = sitting.final_drill()
+
+  <header>
+    <hgroup>
+      <h1>{sitting.script.title}</h1>
+      <p>"Debrief of the drill on {locale.date_time(sitting.started_at)}"</p>
+    </hgroup>
+  </header>
+  <Figures drill={@drill}/>
+  <section>
+    <hgroup>
+      <h2>"Clue by clue"</h2><p>"A response is timed from when its clue was read out."</p>
+    </hgroup>
+    <ClueTable drill={@drill}/>
+  </section>
+  <section>
+    <header>
+      <h2>"Minute by minute"</h2>
+      <label class="screen-only">
+        <input type="checkbox" role="switch" checked={edit @shows_backstage}/>"Show backstage"
+      </label>
+    </header>
+    <StoryList
+      lines={story.tell(@drill).filter(it => @shows_backstage or it.strand != :backstage)}
+    />
+  </section>
+}
+
+view Figures(drill: Drill) {
+  summary = debrief.summary(drill)
+
+  <dl class="stats">
+    <div>
+      <dt>"Length"</dt>
+      <dd>{clock_text(drill.now)}</dd>
+      <dd>"with {clock_text(debrief.skips(drill).sum(it => it.to - it.from))} skipped"</dd>
+    </div>
+    <div>
+      <dt>"Clues answered"</dt>
+      <dd>"{summary.answered} of {summary.asked}"</dd>
+      <dd>"that called for an answer"</dd>
+    </div>
+    <div>
+      <dt>"Median response"</dt>
+      <dd>{summary.median.map(clock_text) else "–"}</dd>
+      <dd>"of those answered"</dd>
+    </div>
+    <div>
+      <dt>"Slowest response"</dt>
+      <dd>{summary.slowest?.response_time().map(clock_text) else "–"}</dd>
+      if summary.slowest is some(slowest) { <dd>{title_of(drill.script, slowest.inject)}</dd> }
+    </div>
+    <div>
+      <dt>"Never heard"</dt>
+      <dd>"{summary.never_heard}"</dd>
+      <dd>"came due, but went unread"</dd>
+    </div>
+  </dl>
+}

@@ -1,0 +1,46 @@
+import test_tabs { css, open_tab, wait }
+import ../facilitator { end_drill, play_short_drill, read_out, start_drill }
+
+with test_tabs
+
+test "the debrief's figures are counted from the readings" {
+  tab = play_short_drill()
+  expect tab.texts(css(".stats dd")).chunks(2).map(it => it.join(" ")) == [
+    "4:10 with 0:25 skipped",
+    "2 of 2 that called for an answer",
+    "1:00 of those answered",
+    "1:40 First complaint",
+    "2 came due, but went unread",
+  ]
+  expect tab.texts(css("tbody td")).chunks(5).map(it => it.join(" | ")) == [
+    "The pager goes off | 0:00 | 0:30 | 0:20 | Declare an incident",
+    "First complaint | 1:15 | 1:25 | 1:40 | Update the status page",
+    "A confident guess | 2:30 | – | – | Dropped",
+    "Called out in public | 4:00 | – | – | Withdrawn (Status page: up to date)",
+  ]
+
+  tab.click("Show backstage")
+  expect tab.texts(css(".story time")) == ["0:30", "0:50", "1:25", "3:05", "3:05"]
+}
+
+test "a response time says how much of it was skipped" {
+  tab = start_drill()
+  read_out(tab, "The pager goes off")
+  wait(10s)
+  tab.click("Skip ahead")
+  read_out(tab, "First complaint")
+  tab.click("Declare an incident")
+  end_drill(tab)
+  expect tab.texts(css("tbody td"))[3] == "(1:05 of it skipped) 1:15"
+  expect tab.is_visible("1 of 2")
+}
+
+test "a drill that's ended at once has a debrief with no times in it" {
+  tab = start_drill()
+  end_drill(tab)
+  expect tab.texts(css(".stats dt + dd")) == ["0:00", "0 of 0", "–", "–", "1"]
+}
+
+test "there's no debrief before a drill has ended" {
+  expect open_tab("/debrief").is_visible("No drill has ended yet")
+}
