@@ -8,6 +8,7 @@ import ../rules/story
 import ../rules/wording { title_of }
 import ./clue_table { ClueTable }
 import ./story_list { StoryList }
+import ./timeline { Timeline }
 
 pub view DebriefSheet(sitting: Run) {
   var shows_backstage = true
@@ -20,6 +21,7 @@ pub view DebriefSheet(sitting: Run) {
     </hgroup>
   </header>
   <Figures drill={@drill}/>
+  <section><h2>"Timeline"</h2><Timeline drill={@drill}/></section>
   <section>
     <hgroup>
       <h2>"Clue by clue"</h2><p>"A response is timed from when its clue was read out."</p>

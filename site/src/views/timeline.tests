@@ -1,0 +1,22 @@
+import test_tabs { BrowserTab, css }
+import ../facilitator { play_short_drill }
+
+with test_tabs
+
+fn mark(tab: BrowserTab, description: Str) -> Text {
+  tab.attribute(css(".track > [aria-label='{description}']"), "style") else "no such mark"
+}
+
+test "each mark is drawn where it belongs in a drill of 250 seconds" {
+  tab = play_short_drill()
+  expect tab.texts(css(".tick")) == ["0:00", "1:00", "2:00", "3:00", "4:00"]
+  expect tab.count(css(".lane")) == 9 + 4 + 2
+  expect mark(tab, "In trouble (out of date) from 0:00 to 3:05") == "left: 0%; width: 74%;"
+  expect mark(tab, "Fine (up to date) from 3:05 to 4:10") == "left: 74%; width: 26%;"
+  expect mark(tab, "Due, but not read from 1:15 to 1:25") == "left: 30%; width: 4%;"
+  expect mark(tab, "Read out at 1:25") == "left: 34%; width: 0%;"
+  expect mark(tab, "Response time (1:40) from 1:25 to 3:05") == "left: 34%; width: 40%;"
+  expect mark(tab, "Withdrawn or dropped at 4:00") == "left: 96%; width: 0%;"
+  expect mark(tab, "Action at 0:50") == "left: 20%; width: 0%;"
+  expect tab.attribute(css(".axis .skip"), "style") == "left: 20%; width: 10%;"
+}
