@@ -1,12 +1,12 @@
 .briefing {
   display: grid;
   grid-template-columns: repeat(auto-fit, minmax(min(24rem, 100%), 1fr));
-  gap: 3rem 4rem;
+  gap: 2.25rem 3.5rem;
   align-items: center;
   align-content: start;
-  width: min(72rem, 100%);
+  width: min(74.5rem, 100%);
   margin-inline: auto;
-  padding: clamp(1.5rem, 4vw, 3.5rem) 1.25rem;
+  padding: clamp(1.5rem, 3vw, 2.75rem) 1.25rem;
 }
 
 h1 { margin-block: 0.4rem 1.4rem; font-size: clamp(2rem, 4.5vw, 3rem); line-height: 1.05; }
@@ -14,3 +14,4 @@ ol { display: grid; gap: 0.7rem; margin-block: 0 1.6rem; padding-inline-start: 1
 li::marker { color: var(--primary-text); font-weight: 700; }
 .row > * { min-height: 2.8rem; padding-inline: 1.3rem; font-size: 1rem; }
 .cue-card { rotate: 1deg; }
+.forecast { grid-column: 1 / -1; --gap: 0.6rem; }

@@ -1,6 +1,7 @@
 // The screen before a drill begins.
 import icons { Icon }
 import ../rules/script { Script }
+import ./timeline { Forecast }
 
 pub view Briefing(script: Script, on.start) {
   <main class="briefing">
@@ -35,5 +36,9 @@ pub view Briefing(script: Script, on.start) {
         <blockquote>{script.briefing}</blockquote>
       </article>
     }
+    <section class="stack forecast">
+      <h2 class="eyebrow">"For your eyes only: what happens if the team does nothing"</h2>
+      <Forecast script={script}/>
+    </section>
   </main>
 }

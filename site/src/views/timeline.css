@@ -42,6 +42,20 @@ h3 { margin: 0.7rem 0 0.2rem; font: 700 0.85rem var(--font-sans); }
 
 .track > .point { z-index: 1; min-width: 0.7rem; height: 0.7rem; translate: -50%; }
 
+.lane.news { margin-top: 1rem; }
+.lane.news > h3 { margin: 0; }
+
+.pin {
+  position: absolute;
+  display: grid;
+  padding: 0.22rem;
+  border: 1px solid var(--paper);
+  border-radius: 50%;
+  background: var(--channel);
+  color: var(--paper);
+  translate: -50%;
+}
+
 .legend { display: flex; flex-wrap: wrap; gap: 0.3rem 1.1rem; margin: 0; padding: 0; font-size: 0.8rem; }
 .legend > li { display: flex; align-items: center; gap: 0.35rem; margin: 0; color: var(--muted-foreground); }
 .legend i { width: 1.2rem; height: 0.7rem; border-radius: 2px; }

@@ -1,6 +1,9 @@
 // The chart of a drill. Each mark says in words what it shows, for tooltips and screen readers.
 import ../rules/debrief
 import ../rules/drill { Drill }
+import ../rules/forecast
+import ../rules/script { Script }
+import ./parts { ChannelIcon }
 import ../rules/lanes { Lane, Shape }
 import ../rules/seconds { clock_text }
 
@@ -18,6 +21,32 @@ pub view Timeline(drill: Drill) {
     }
     <li><i class="skip"></i>"Skipped"</li>
   </ul>
+}
+
+pub view Forecast(script: Script) {
+  live drill = forecast.if_nobody_acts(script)
+
+  <Chart drill={@drill}>
+    <div class="lane news">
+      <h3>"The news"</h3>
+      <div class="track">
+        for clue in debrief.clues(@drill) key clue.inject.id {
+          reading = clue.reading() else continue
+          description = "{clock_text(reading.at)} {clue.inject.title}"
+          <span
+            class="pin channel-{clue.inject.channel.name}"
+            role="img"
+            aria-label={description}
+            data-tip={description}
+            style.left="{percent(reading.at, @drill.now)}%"
+          >
+            <ChannelIcon channel={clue.inject.channel}/>
+          </span>
+        }
+      </div>
+    </div>
+    <Lanes title="The system" rows={lanes.of_facts(@drill)} end={@drill.now}/>
+  </Chart>
 }
 
 view Chart(drill: Drill, children: view()) {

@@ -1,4 +1,4 @@
-import test_tabs { BrowserTab, css }
+import test_tabs { BrowserTab, css, open_tab }
 import ../facilitator { play_short_drill }
 
 with test_tabs
@@ -19,4 +19,10 @@ test "each mark is drawn where it belongs in a drill of 250 seconds" {
   expect mark(tab, "Withdrawn or dropped at 4:00") == "left: 96%; width: 0%;"
   expect mark(tab, "Action at 0:50") == "left: 20%; width: 0%;"
   expect tab.attribute(css(".axis .skip"), "style") == "left: 20%; width: 10%;"
+}
+
+test "the first screen forecasts a drill in which nobody acts" {
+  tab = open_tab("/")
+  expect tab.count(css(".pin")) == 11 and tab.count(css("[aria-label='5:30 Charged twice']")) == 1
+  expect mark(tab, "In trouble (surging) from 12:00 to 16:00") == "left: 75%; width: 25%;"
 }
