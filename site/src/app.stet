@@ -5,7 +5,7 @@ import router
 import widgets/dialog
 import widgets/toasts
 import widgets/tooltips
-import ./views/debrief_sheet { DebriefSheet }
+import ./views/debriefs { Debriefs }
 import ./sample/friday
 import ./state/session
 import ./views/briefing { Briefing }
@@ -44,17 +44,7 @@ view DrillScreen() at "/" in Layout {
 
 view DebriefScreen() at "/debrief" in Layout {
   <title>"Debrief · Outage Drill"</title>
-  <main class="flow">
-    if session.ended.last() is some(sitting) {
-      <DebriefSheet sitting={sitting}/>
-    } else {
-      <div class="empty">
-        <h1>"No drill has ended yet"</h1>
-        <p>"When one does, its timeline and the team's response times will be here."</p>
-        <a class="button primary" href="/">"Go to the drill"</a>
-      </div>
-    }
-  </main>
+  <Debriefs/>
 }
 
 view Lost(error: CallError) at else in Layout {

@@ -8,6 +8,8 @@ pub type Seconds = Int where 0 <= it <= max_seconds, "must be from 0 seconds to 
 // Writes minutes and seconds, as in "2:05" or "75:00".
 pub fn clock_text(seconds: Int) -> Text { "{seconds / 60}:{(seconds % 60).zero_pad(2)}" }
 
+pub fn clock_text_or_dash(seconds: Int?) -> Text { seconds.map(clock_text) else "–" }
+
 // Reads "2:05", or a whole number of minutes such as "2".
 pub fn parse_clock(text: Str) -> Seconds? {
   (before, after) = text.trim().cut(':')

@@ -67,6 +67,10 @@ pub fn finish() {
   })
 }
 
+pub fn forget(started_at: Moment) {
+  @runs.change(it => it.ended.retain(other => other.started_at != started_at))
+}
+
 pub fn play(move: Move) { _ = change((current, now) => current.play(move, now)) }
 
 // The next card slides under the pointer, so a double click would act on that one too.

@@ -3,7 +3,7 @@ import fields
 import extra/data_table { column }
 import ../rules/debrief { Clue }
 import ../rules/drill { Drill }
-import ../rules/seconds { clock_text }
+import ../rules/seconds { clock_text, clock_text_or_dash }
 
 data ClueRow {
   id: Text,
@@ -43,7 +43,7 @@ pub view ClueTable(drill: Drill) {
   live rows = debrief.clues(drill).map(clue => row_for(drill, clue))
   live table = data_table.table(@rows, row => row.id, @columns, @query, on.query: @query = value)
 
-  <data_table.Table table={@table} label="Clues" empty="No inject came due.">
+  <data_table.Table table={@table} class="panel" label="Clues" empty="No inject came due.">
     view cell(row, field) {
       match field {
         "due" => <Time seconds={row.due}/>
@@ -59,5 +59,5 @@ pub view ClueTable(drill: Drill) {
 }
 
 view Time(seconds: Int?) {
-  <time>{seconds.map(clock_text) else "–"}</time>
+  <time>{clock_text_or_dash(seconds)}</time>
 }

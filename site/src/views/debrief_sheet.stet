@@ -3,10 +3,11 @@ import locale
 import ../rules/debrief
 import ../rules/drill { Drill }
 import ../rules/run { Run }
-import ../rules/seconds { clock_text }
+import ../rules/seconds { clock_text, clock_text_or_dash }
 import ../rules/story
 import ../rules/wording { title_of }
 import ./clue_table { ClueTable }
+import ./debrief_tools { DebriefTools }
 import ./story_list { StoryList }
 import ./timeline { Timeline }
 
@@ -19,6 +20,7 @@ pub view DebriefSheet(sitting: Run) {
       <h1>{sitting.script.title}</h1>
       <p>"Debrief of the drill on {locale.date_time(sitting.started_at)}"</p>
     </hgroup>
+    <DebriefTools sitting={sitting}/>
   </header>
   <Figures drill={@drill}/>
   <section><h2>"Timeline"</h2><Timeline drill={@drill}/></section>
@@ -57,12 +59,12 @@ view Figures(drill: Drill) {
     </div>
     <div>
       <dt>"Median response"</dt>
-      <dd>{summary.median.map(clock_text) else "–"}</dd>
+      <dd>{clock_text_or_dash(summary.median)}</dd>
       <dd>"of those answered"</dd>
     </div>
     <div>
       <dt>"Slowest response"</dt>
-      <dd>{summary.slowest?.response_time().map(clock_text) else "–"}</dd>
+      <dd>{clock_text_or_dash(summary.slowest?.response_time())}</dd>
       if summary.slowest is some(slowest) { <dd>{title_of(drill.script, slowest.inject)}</dd> }
     </div>
     <div>

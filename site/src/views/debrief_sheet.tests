@@ -44,3 +44,26 @@ test "a drill that's ended at once has a debrief with no times in it" {
 test "there's no debrief before a drill has ended" {
   expect open_tab("/debrief").is_visible("No drill has ended yet")
 }
+
+test "the copied report has the same figures as the screen" {
+  tab = play_short_drill()
+  tab.click("Copy")
+  lines = (tab.copied() else "").lines()
+  expect lines.has("- Median response: 1:00") and lines.has("- 0:50 **Backstage** Skipped to 1:15")
+  expect lines.has("| First complaint | 1:15 | 1:25 | 1:40 | Update the status page |")
+}
+
+test "an earlier debrief can be opened and deleted, which leaves the other" {
+  tab = play_short_drill()
+  tab.click("Drill")
+  tab.click("Start the drill")
+  wait(5s)
+  end_drill(tab)
+  expect tab.texts(css(".stats dd"))[0] == "0:05"
+  tab.click(css("[aria-pressed=false]"))
+  expect tab.texts(css(".stats dd"))[0] == "4:10"
+  tab.click("Delete")
+  tab.click("Delete it")
+  tab.reload()
+  expect tab.texts(css(".stats dd"))[0] == "0:05" and tab.count(css("[aria-pressed]")) == 0
+}
