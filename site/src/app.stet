@@ -6,7 +6,8 @@ import widgets/dialog
 import widgets/toasts
 import widgets/tooltips
 import ./views/debriefs { Debriefs }
-import ./sample/friday
+import ./editor/script_editor { ScriptEditor }
+import ./state/workshop
 import ./state/session
 import ./views/briefing { Briefing }
 import ./views/console { DrillConsole }
@@ -20,6 +21,9 @@ view Layout(children: view()) {
       <nav>
         <a href="/" aria-current={if @screen == "" { "page" }}>
           <Icon name={icons.timer}/>"Drill"
+        </a>
+        <a href="/script" aria-current={if @screen == "script" { "page" }}>
+          <Icon name={icons.scroll_text}/>"Script"
         </a>
         <a href="/debrief" aria-current={if @screen == "debrief" { "page" }}>
           <Icon name={icons.chart_gantt}/>"Debrief"
@@ -38,8 +42,13 @@ view DrillScreen() at "/" in Layout {
   if session.drill is some(drill) {
     <DrillConsole drill={drill}/>
   } else {
-    <Briefing script={friday.sample} on.start={session.start(friday.sample)}/>
+    <Briefing script={workshop.draft} on.start={session.start(workshop.draft)}/>
   }
+}
+
+view ScriptScreen() at "/script" in Layout {
+  <title>"Script · Outage Drill"</title>
+  <ScriptEditor/>
 }
 
 view DebriefScreen() at "/debrief" in Layout {

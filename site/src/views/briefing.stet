@@ -26,6 +26,7 @@ pub view Briefing(script: Script, on.start) {
         <button class="primary" on.click={on.start()}>
           <Icon name={icons.play}/>"Start the drill"
         </button>
+        <a class="button ghost" href="/script">"Make it your own"</a>
       </div>
     </div>
     if not script.briefing.is_blank() {

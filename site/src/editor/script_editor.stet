@@ -1,0 +1,98 @@
+// The screen where the facilitator prepares her script.
+import icons { Icon }
+import extra/sortable { Sortable }
+import widgets/tabs
+import ../rules/items { Kind }
+import ../rules/script { Id }
+import ../state/session
+import ../state/workshop
+import ./summaries { Summary }
+
+table plural(kind: Kind) -> Str {
+  :inject      => "Injects"
+  :fact        => "Facts"
+  :action      => "Actions"
+  :consequence => "Consequences"
+}
+
+table explanation(kind: Kind) -> Str {
+  :inject      => "News that you read out. Each has a time, and the facts that make it true."
+  :fact        => "What can be fine or in trouble in the pretend system."
+  :action      => "What the team may decide. For an effect that takes time, add a consequence."
+  :consequence => "What the system does by itself. Any in the same second go in this order."
+}
+
+pub view ScriptEditor() {
+  var kind = Kind.inject
+
+  <main class="flow">
+    <header>
+      <hgroup>
+        <h1>{workshop.draft.title}</h1><p>"Your script is saved in this browser as you go."</p>
+      </hgroup>
+      <div class="row">
+        <button class="ghost" disabled={not workshop.can_undo} on.click={workshop.go_back()}>
+          <Icon name={icons.undo_2}/>"Undo"
+        </button>
+        <button class="ghost" disabled={not workshop.can_redo} on.click={workshop.go_forward()}>
+          <Icon name={icons.redo_2}/>"Redo"
+        </button>
+      </div>
+    </header>
+    if session.drill is not none {
+      <p class="alert">"A drill is under way. Changes here apply to the next one."</p>
+    }
+    <tabs.Tabs
+      id="kinds"
+      aria-label="Parts of the script"
+      items={Kind.all}
+      selected={@kind}
+      on.select={@kind = value}
+    >
+      view label(tab) { {plural(tab)} }
+    </tabs.Tabs>
+    <tabs.Panel id="kinds" class="stack items">
+      <div class="row">
+        <span class="muted">{explanation(@kind)}</span>
+      </div>
+      <ItemList kind={@kind} key={@kind}/>
+    </tabs.Panel>
+  </main>
+}
+
+fn reorder(move: sortable.Move<Id>, kind: Kind) {
+  workshop.revise(script => {
+    all = items.all(script)
+    var moved = all.filter(it => it.kind() == kind)
+    move.apply(edit moved, it => it.id())
+    items.set_all(edit script, all.filter(it => it.kind() != kind) + moved)
+  })
+}
+
+view ItemList(kind: Kind) {
+  live shown = items.all(workshop.draft).filter(it => it.kind() == kind)
+
+  if @shown.is_empty() { <p class="empty">"There are no {kind.name}s yet."</p> }
+  <Sortable
+    items={@shown}
+    id={it => it.id()}
+    name={it => it.title()}
+    label={plural(kind)}
+    by_handle_only
+    on.move={reorder(value, kind)}
+  >
+    view row(item) {
+      <div class="summary"><Summary item={item}/></div>
+      <div class="tools">
+        <button
+          class="ghost icon"
+          aria-label="Delete {item.title()}"
+          data-tip="Delete"
+          on.click={if event.click_count <= 1 { workshop.remove(item.id()) }}
+        >
+          <Icon name={icons.trash_2}/>
+        </button>
+      </div>
+    }
+  </Sortable>
+}
