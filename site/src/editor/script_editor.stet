@@ -2,10 +2,12 @@
 import icons { Icon }
 import extra/sortable { Sortable }
 import widgets/tabs
-import ../rules/items { Kind }
+import ../rules/items { Item, Kind }
+import ../rules/revisions
 import ../rules/script { Id }
 import ../state/session
 import ../state/workshop
+import ./item_form { ItemForm }
 import ./summaries { Summary }
 
 table plural(kind: Kind) -> Str {
@@ -24,6 +26,7 @@ table explanation(kind: Kind) -> Str {
 
 pub view ScriptEditor() {
   var kind = Kind.inject
+  var is_adding = false
 
   <main class="flow">
     <header>
@@ -54,9 +57,15 @@ pub view ScriptEditor() {
     <tabs.Panel id="kinds" class="stack items">
       <div class="row">
         <span class="muted">{explanation(@kind)}</span>
+        <button class="primary end" on.click={@is_adding = true}>
+          <Icon name={icons.plus}/>"Add {@kind.name}"
+        </button>
       </div>
       <ItemList kind={@kind} key={@kind}/>
     </tabs.Panel>
+    if @is_adding {
+      <ItemForm original={revisions.blank(@kind)} is_new={true} on.close={@is_adding = false}/>
+    }
   </main>
 }
 
@@ -70,6 +79,7 @@ fn reorder(move: sortable.Move<Id>, kind: Kind) {
 }
 
 view ItemList(kind: Kind) {
+  var editing: Item? = none
   live shown = items.all(workshop.draft).filter(it => it.kind() == kind)
 
   if @shown.is_empty() { <p class="empty">"There are no {kind.name}s yet."</p> }
@@ -86,6 +96,14 @@ view ItemList(kind: Kind) {
       <div class="tools">
         <button
           class="ghost icon"
+          aria-label="Edit {item.title()}"
+          data-tip="Edit"
+          on.click={@editing = item}
+        >
+          <Icon name={icons.pencil}/>
+        </button>
+        <button
+          class="ghost icon"
           aria-label="Delete {item.title()}"
           data-tip="Delete"
           on.click={if event.click_count <= 1 { workshop.remove(item.id()) }}
@@ -95,4 +113,7 @@ view ItemList(kind: Kind) {
       </div>
     }
   </Sortable>
+  if @editing is some(item) {
+    <ItemForm original={item} is_new={false} on.close={@editing = none}/>
+  }
 }

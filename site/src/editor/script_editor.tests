@@ -24,7 +24,7 @@ test "a fact that's in use isn't deleted" {
 test "items can be put in another order" {
   tab = open_tab("/script")
   tab.click(role(:tab, "Consequences"))
-  tab.focus(css(".items li:first-child > button"))
+  tab.focus("Move The rollback finishes")
   for key in ["space", "down", "space"] { tab.press(key) }
   tab.reload()
   tab.click(role(:tab, "Consequences"))

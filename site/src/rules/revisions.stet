@@ -1,10 +1,44 @@
 // Changes to a script's items.
-import ./items
+import ./items { Item, Kind }
 import ./references
-import ./script { Id, Script }
+import ./script { Action, Consequence, Fact, Id, Inject, Script, State, at }
 
 // The titles of the items that still refer to the one that was to be removed.
 pub data InUse { users: List<Text> }
+
+// It gets its id when it's added.
+pub fn blank(kind: Kind) -> Item {
+  match kind {
+    :inject => :inject(Inject { id: 0, title: "", timing: at(60) })
+    :fact => :fact(Fact { id: 0, name: "", fine: "", trouble: "" })
+    :action => :action(Action { id: 0, title: "" })
+    :consequence => :consequence(Consequence { id: 0, title: "", timing: at(60) })
+  }
+}
+
+pub fn add(edit script: Script, item: Item) {
+  id = references.unused_id(script)
+  match item {
+    :inject(inject) => script.injects.push(Inject { ..inject, id })
+    :fact(fact) => script.facts.push(Fact { ..fact, id })
+    :action(action) => script.actions.push(Action { ..action, id })
+    :consequence(consequence) => script.consequences.push(Consequence { ..consequence, id })
+  }
+}
+
+// If another tab has deleted the item meanwhile, this puts it back.
+pub fn update(edit script: Script, item: Item) {
+  var all = items.all(script)
+  position = all.find_where(it => it.id() == item.id() and it.kind() == item.kind())
+    else return add(edit script, item)
+  all[position] = item
+  items.set_all(edit script, all)
+}
+
+// A fact can't be in both of its states, so the one that was chosen last wins.
+pub fn one_for_each_fact(states: [State]) -> List<State> {
+  Map.of(states, it => (it.fact, it)).values()
+}
 
 // An item that's in use is kept. If a fact took its conditions with it, news that depended on it
 // would be offered whether or not it was true.

@@ -99,3 +99,12 @@ pub fn Script.inject(self, id: Id) -> read Inject? { @injects.first_where(it => 
 pub fn Script.timings(self) -> List<(Id, Timing)> {
   @consequences.map(it => (it.id, it.timing)) + @injects.map(it => (it.id, it.timing))
 }
+
+pub fn Script.states(self) -> List<State> { @facts.flat_map(it => [trouble(it.id), fine(it.id)]) }
+
+pub fn Script.cues(self) -> List<Cue> {
+  var cues: List<Cue> = [:start]
+  cues += @actions.map(it => Cue.action(it.id))
+  cues += @states().map(it => Cue.change(it))
+  cues + @injects.map(it => Cue.reading(it.id))
+}

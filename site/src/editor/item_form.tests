@@ -1,0 +1,84 @@
+import test_tabs { BrowserTab, css, open_tab, role, wait }
+import ../facilitator { on_offer }
+
+with test_tabs
+
+fn pick(tab: BrowserTab, field: Str, option: Str) {
+  tab.type(field, option)
+  tab.click(role(:option, option))
+}
+
+fn open_form(list: Str, button: Str) -> BrowserTab {
+  tab = open_tab("/script")
+  tab.click(role(:tab, list))
+  tab.click(button)
+  tab
+}
+
+test "a new inject comes due after its cue, and obeys its facts" {
+  tab = open_form("Injects", "Add inject")
+  tab.type("Title", "Bank calls")
+  tab.type("Words to read out", "Why so many retries?")
+  tab.type("Delay", "0:05")
+  tab.type("Counted from", "“Declare an incident”")
+  pick(tab, "True only while", "Automatic retries: on")
+  pick(tab, "Answered by any of", "Call Paylane")
+  tab.click("Save")
+  expect tab.texts(css(".items li:last-child .terms > span"))
+    == ["Automatic retries: on", "Call Paylane"]
+
+  tab.click("Drill")
+  tab.click("Start the drill")
+  wait(10s)
+  tab.click("Declare an incident")
+  wait(4s)
+  expect not on_offer(tab).has("Bank calls")
+  wait(1s)
+  expect on_offer(tab).has("Bank calls")
+  tab.click("Turn off automatic retries")
+  expect not on_offer(tab).has("Bank calls")
+}
+
+test "a new fact can be changed by a new action" {
+  tab = open_form("Facts", "Add fact")
+  tab.type("Name", "Fraud checks")
+  tab.type("When it's fine", "on")
+  tab.type("When it's in trouble", "bypassed")
+  tab.click("Save")
+  tab.click(role(:tab, "Actions"))
+  tab.click("Add action")
+  tab.type("Title", "Bypass")
+  pick(tab, "At once makes", "Fraud checks: bypassed")
+  tab.click("Save")
+
+  tab.click("Drill")
+  tab.click("Start the drill")
+  tab.click("Bypass")
+  expect tab.texts(css(".facts li")).last() == "Fraud checks bypassed"
+}
+
+test "choosing a fact's other state replaces the first" {
+  tab = open_form("Consequences", "Edit The rollback finishes")
+  pick(tab, "Makes", "Release 4.12: live")
+  tab.click("Save")
+  expect tab.texts(css(".items li:first-child .state")) == ["Release 4.12: live"]
+}
+
+test "a blank title or an unreadable delay isn't saved" {
+  tab = open_form("Consequences", "Edit The rollback finishes")
+  (field, text) = each(("Title", "  "), ("Delay", "1:75"), ("Delay", ""))
+  tab.type(field, text)
+  tab.click("Save")
+  expect tab.count(css("dialog")) == 1
+}
+
+test "a half filled form asks before it's thrown away" {
+  tab = open_form("Injects", "Edit First complaint")
+  tab.type("Title", "Second thoughts")
+  tab.press("escape")
+  tab.click("Keep editing")
+  expect tab.value("Title") == "Second thoughts"
+  tab.click("Cancel")
+  tab.click("Discard")
+  expect tab.count(css("dialog")) == 0 and tab.is_disabled("Undo")
+}
