@@ -8,6 +8,7 @@ import ../rules/script { Id }
 import ../state/session
 import ../state/workshop
 import ./item_form { ItemForm }
+import ./script_tools { ScriptTools }
 import ./summaries { Summary }
 
 table plural(kind: Kind) -> Str {
@@ -40,6 +41,7 @@ pub view ScriptEditor() {
         <button class="ghost" disabled={not workshop.can_redo} on.click={workshop.go_forward()}>
           <Icon name={icons.redo_2}/>"Redo"
         </button>
+        <ScriptTools/>
       </div>
     </header>
     if session.drill is not none {

@@ -1,0 +1,88 @@
+// The controls that act on the script as a whole.
+import browser
+import icons { Icon }
+import json
+import uploads
+import widgets/menus
+import widgets/toasts
+import ../rules/script { Capacity, Script }
+import ../sample/friday
+import ../state/workshop
+import ./form_dialog { FormDialog, NeededText }
+
+fn replace_script(replacement: Script) {
+  if workshop.revise(it => it = replacement) {
+    toasts.show("Opened “{replacement.title}”. Undo brings back what you had.")
+  }
+}
+
+action open_file(file: File) {
+  queue if running
+
+  text = (await Files.read_text(file)) else ""
+
+  // A misspelled "needs" mustn't be skipped, or its news would be offered while it's untrue.
+  opened = json.decode_strict<Script>(text) catch e {
+    toasts.show("That file isn't a drill script: {e}", kind: :error, duration: 15s)
+    return
+  }
+
+  replace_script(opened)
+}
+
+fn download() {
+  Files.download(File([json.pretty(json.encode(workshop.draft))], "drill-script.json"))
+}
+
+pub view ScriptTools() {
+  var is_editing = false
+
+  <button on.click={@is_editing = true}><Icon name={icons.settings_2}/>"Setup"</button>
+  <uploads.FileButton
+    accept=".json"
+    multiple={false}
+    on.files={for file in value { open_file(file) }}
+  >
+    <Icon name={icons.folder_open}/>"Open"
+  </uploads.FileButton>
+  <button on.click={download()}><Icon name={icons.download}/>"Download"</button>
+  <menus.Menu>
+    view label() { "Start over" <Icon name={icons.chevron_down}/> }
+    <menus.MenuItem on.click={replace_script(Script { title: "Untitled drill" })}>
+      "From a blank script"
+    </menus.MenuItem>
+    <menus.MenuItem on.click={replace_script(friday.sample)}>"From the sample"</menus.MenuItem>
+  </menus.Menu>
+  if @is_editing { <SetupForm on.close={@is_editing = false}/> }
+}
+
+view SetupForm(on.close) {
+  var title = workshop.draft.title
+  var briefing = workshop.draft.briefing
+  var capacity: Capacity = workshop.draft.capacity
+  live revised = Script {
+    ..workshop.draft,
+    title: @title,
+    briefing: @briefing,
+    capacity: @capacity,
+  }
+
+  fn save() {
+    edited = copy @revised
+    if workshop.revise(it => it = edited) { on.close() }
+  }
+
+  <FormDialog
+    title="Set up the drill"
+    is_changed={@revised != workshop.draft}
+    on.save={save()}
+    on.close={on.close()}
+  >
+    <NeededText label="Title" example="Payments down on payday" text={edit @title}/>
+    <label>"Briefing to read first" <textarea value={edit @briefing}></textarea></label>
+    <label>
+      "Unanswered clues that swamp the team"
+      <input required inputmode="numeric" value={edit @capacity}/>
+    </label>
+  </FormDialog>
+}

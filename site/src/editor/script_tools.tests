@@ -1,0 +1,52 @@
+import test_tabs { BrowserTab, css, open_tab }
+import ../facilitator { end_drill, read_out }
+
+with test_tabs
+
+fn choose_file(tab: BrowserTab, bytes: [u8]) {
+  tab.add_file("drill.json", "application/json", bytes)
+  tab.type(css("input[type=file]"), "drill.json")
+}
+
+test "the setup says how many clues swamp the team" {
+  tab = open_tab("/script")
+  tab.click("Setup")
+  tab.type("Unanswered clues that swamp the team", "1")
+  tab.click("Save")
+  tab.click("Drill")
+  tab.click("Start the drill")
+  read_out(tab, "The pager goes off")
+  expect tab.is_visible("Swamped, 1 of 1 open")
+}
+
+test "a script that's downloaded opens again as it was" {
+  tab = open_tab("/script")
+  before = tab.texts(css(".items li"))
+  tab.click("Download")
+  tab.click("Start over")
+  tab.click("From a blank script")
+  expect tab.is_visible("There are no injects yet.")
+  choose_file(tab, tab.downloads()[0].body)
+  expect tab.texts(css(".items li")) == before
+}
+
+test "a file that's damaged, misspelled or tangled is refused" {
+  tab = open_tab("/script")
+  text = each(
+    "not json",
+    `{"title":"T","injects":[{"id":1,"title":"I","need":[]}]}`,
+    `{"title":"T","injects":[{"id":1,"title":"I","answers":[7]}]}`,
+  )
+  choose_file(tab, text.bytes)
+  expect tab.count(css(".toast[data-kind=error]")) == 1 and tab.is_disabled("Undo")
+}
+
+test "even a blank script can be run and debriefed" {
+  tab = open_tab("/script")
+  choose_file(tab, `{"title":"Nothing"}`.bytes)
+  tab.click("Drill")
+  tab.click("Start the drill")
+  expect tab.is_visible("Nothing more will happen until you or the team act.")
+  end_drill(tab)
+  expect tab.is_visible("No inject came due.")
+}
