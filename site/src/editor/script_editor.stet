@@ -2,6 +2,7 @@
 import icons { Icon }
 import extra/sortable { Sortable }
 import widgets/tabs
+import ../rules/advice
 import ../rules/items { Item, Kind }
 import ../rules/revisions
 import ../rules/script { Id }
@@ -82,6 +83,7 @@ fn reorder(move: sortable.Move<Id>, kind: Kind) {
 
 view ItemList(kind: Kind) {
   var editing: Item? = none
+  live dead_ends = advice.dead_ends(workshop.draft)
   live shown = items.all(workshop.draft).filter(it => it.kind() == kind)
 
   if @shown.is_empty() { <p class="empty">"There are no {kind.name}s yet."</p> }
@@ -94,7 +96,12 @@ view ItemList(kind: Kind) {
     on.move={reorder(value, kind)}
   >
     view row(item) {
-      <div class="summary"><Summary item={item}/></div>
+      <div class="summary">
+        <Summary item={item}/>
+        if @dead_ends.get(item.id()) is some(reason) {
+          <p class="alert warning">"This can never come up. {reason}"</p>
+        }
+      </div>
       <div class="tools">
         <button
           class="ghost icon"

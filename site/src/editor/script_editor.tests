@@ -41,3 +41,12 @@ test "a drill that's under way keeps the script that it began with" {
   tab.click("Drill")
   expect on_offer(tab) == ["The pager goes off"]
 }
+
+test "an inject is flagged once nothing leads to it" {
+  tab = open_tab("/script")
+  tab.click(role(:tab, "Consequences"))
+  tab.click("Delete Retries charge people twice")
+  tab.click(role(:tab, "Injects"))
+  expect tab.texts(css(".items .alert"))
+    == ["This can never come up. Nothing leads to the change to “Double charges: owed back”."]
+}

@@ -1,3 +1,4 @@
+import ../rules/advice
 import ../rules/drill { Drill }
 import ../rules/references
 
@@ -19,7 +20,7 @@ fn payment_changes(plan: [(Int, Int)]) -> List<(Int, Bool)> {
   changes
 }
 
-expect references.flaw(sample) is none
+expect references.flaw(sample) is none and advice.dead_ends(sample).is_empty()
 
 test "an early rollback ends the outage" {
   expect payment_changes([(60, roll_back)]) == [(210, false)]
