@@ -6,6 +6,7 @@ import widgets/dialog
 import widgets/toasts
 import widgets/tooltips
 import ./views/debriefs { Debriefs }
+import ./views/room { Room }
 import ./editor/script_editor { ScriptEditor }
 import ./state/workshop
 import ./state/session
@@ -29,6 +30,14 @@ view Layout(children: view()) {
           <Icon name={icons.chart_gantt}/>"Debrief"
         </a>
       </nav>
+      <a
+        class="button ghost"
+        href="/room"
+        target="_blank"
+        data-tip="Opens a tab to put on a projector"
+      >
+        <Icon name={icons.presentation}/>"Room screen"
+      </a>
     </header>
     children()
     <dialog.ConfirmDialog/>
@@ -54,6 +63,11 @@ view ScriptScreen() at "/script" in Layout {
 view DebriefScreen() at "/debrief" in Layout {
   <title>"Debrief · Outage Drill"</title>
   <Debriefs/>
+}
+
+view RoomScreen() at "/room" {
+  <title>"Room · Outage Drill"</title>
+  <Room/>
 }
 
 view Lost(error: CallError) at else in Layout {

@@ -1,4 +1,4 @@
-import test_tabs { css, wait }
+import test_tabs { css, open_tab, wait }
 import ./facilitator { clock, on_offer, read_out, start_drill }
 
 with test_tabs
@@ -149,4 +149,15 @@ test "notes join the latest lines of the story, newest first" {
     "Something unscripted, which answered “The pager goes off” in 0:07",
     "The pager goes off",
   ]
+}
+
+test "two tabs that work one drill lose none of each other's moves" {
+  tab = start_drill()
+  other = open_tab("/")
+  tab.click("Call Paylane")
+  other.click("Declare an incident")
+  read_out(tab, "The pager goes off")
+  wait(1s)
+  expect tab.count(css(".taken")) == 2 and other.count(css(".taken")) == 2
+  expect on_offer(other).is_empty()
 }
