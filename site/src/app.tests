@@ -161,3 +161,14 @@ test "two tabs that work one drill lose none of each other's moves" {
   expect tab.count(css(".taken")) == 2 and other.count(css(".taken")) == 2
   expect on_offer(other).is_empty()
 }
+
+test "the keys run a drill, except while a note is being typed" {
+  tab = start_drill()
+  for key in ["r", "s", "p", "h"] { tab.press(key) }
+  wait(5s)
+  expect clock(tab) == "1:15" and tab.is_visible("Swamped, 1 of 3 open")
+  tab.press("ctrl+z")
+  tab.press("n")
+  tab.press("r")
+  expect on_offer(tab) == ["First complaint"] and tab.is_focused("Note for the debrief")
+}

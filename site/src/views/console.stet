@@ -3,16 +3,17 @@ import ../rules/drill { Drill }
 import ./action_list { ActionList }
 import ./backstage { FactList, UpcomingList }
 import ./control_bar { ControlBar }
+import ./keys { KeyList }
 import ./news_desk { NewsDesk }
 import ./notebook { Notebook }
 
 pub view DrillConsole(drill: Drill) {
-  <main class="console">
+  <main class="console" on.keydown={keys.press(event)}>
     <h1 class="sr-only">{drill.script.title}</h1>
     <ControlBar drill={drill}/>
     <div class="desks">
       <div class="desk"><NewsDesk drill={drill}/><Notebook drill={drill}/></div>
-      <div class="desk"><ActionList drill={drill}/></div>
+      <div class="desk"><ActionList drill={drill}/><KeyList/></div>
       <div class="desk"><FactList drill={drill}/><UpcomingList drill={drill}/></div>
     </div>
   </main>
