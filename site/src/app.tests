@@ -172,3 +172,18 @@ test "the keys run a drill, except while a note is being typed" {
   tab.press("r")
   expect on_offer(tab) == ["First complaint"] and tab.is_focused("Note for the debrief")
 }
+
+test "the clock runs through a short absence, but not through a night" {
+  start_drill().close()
+  wait(2m)
+  tab = open_tab("/")
+  expect clock(tab) == "2:00"
+  tab.close()
+  wait(14h)
+  next_day = open_tab("/")
+  expect clock(next_day) == "2:00" and next_day.is_visible("Paused")
+  wait(1h)
+  next_day.click("Resume")
+  wait(10s)
+  expect clock(next_day) == "2:10"
+}

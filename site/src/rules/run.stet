@@ -5,6 +5,9 @@ import ./drill { Drill, Move }
 import ./script { Id, Script }
 import ./seconds { Seconds, max_seconds }
 
+// A phone's screen may lock for a while in the middle of a drill, but not for this long.
+const longest_absence = 15m
+
 type Milliseconds = Int where 0 <= it <= max_seconds * 1000
 
 pub data Step { at: Seconds, move: Move }
@@ -94,6 +97,13 @@ fn can_replay(script: Script, steps: [Step]) -> Bool {
 pub fn Run.last_active(self) -> Seconds {
   step = @steps.last() else return 0
   if step.move is :skip(to) { to } else { step.at }
+}
+
+// When the page was left, if its clock has been running unwatched for too long since.
+pub fn Run.abandoned_at(self, last_seen: Moment, now: Moment) -> Moment? {
+  :running(since) = @watch else return none
+  left_at = max(since, last_seen)
+  if now - left_at > longest_absence { left_at } else { none }
 }
 
 pub fn Run.pause(edit self, now: Moment) {

@@ -4,8 +4,8 @@ import storage
 import widgets/toasts
 import ../rules/drill { Drill, Move }
 import ../rules/run { Run }
-import ../rules/wording { move_text }
 import ../rules/script { Id, Script }
+import ../rules/wording { move_text }
 
 // How many seconds of quiet make a lull that the page may skip by itself.
 pub const patience = 20
@@ -14,6 +14,10 @@ data Runs { current: Run? = none, ended: List<Run> = [] }
 Runs is Json
 
 live runs = storage.slot("runs", Runs {}, area: :unsent, on.outside_change: @wall = Clock.now())
+
+// When any tab last saw the clock running. It has its own slot, so that saving it can never
+// overwrite a move from another tab.
+live last_seen = storage.slot<Moment?>("last-seen", none, shows_notice: false)
 
 // The device's time, as of the latest tick or move.
 var wall = Clock.now()
@@ -48,8 +52,21 @@ task tick {
 
   loop {
     @wall = Clock.now()
+    check_in()
     await sleep(250ms)
   }
+}
+
+fn check_in() {
+  seen = @last_seen.value else return @last_seen.set(@wall)
+  if seen <= @wall < seen + 5s { return }
+
+  if @runs.value.current?.abandoned_at(seen, @wall) is some(left_at) {
+    _ = change((current, _) => current.pause(left_at))
+    toasts.show("You were away, so the clock is paused where you left it.", duration: 0s)
+  }
+
+  @last_seen.set(@wall)
 }
 
 pub fn start(script: Script) {
