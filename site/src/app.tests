@@ -1,5 +1,5 @@
 import test_tabs { css, open_tab, wait }
-import ./facilitator { clock, on_offer, read_out, start_drill }
+import ./facilitator { clock, end_drill, on_offer, read_out, start_drill }
 
 with test_tabs
 
@@ -186,4 +186,17 @@ test "the clock runs through a short absence, but not through a night" {
   next_day.click("Resume")
   wait(10s)
   expect clock(next_day) == "2:10"
+}
+
+test "every screen fits a phone" {
+  set_time_limit(2m)
+  tab = start_drill()
+  tab.resize(360, 740)
+  read_out(tab, "The pager goes off")
+  expect not tab.overflows_horizontally(css("html"))
+  end_drill(tab)
+  for address in ["/", "/script", "/debrief", "/room"] {
+    tab.visit(address)
+    expect not tab.overflows_horizontally(css("html"))
+  }
 }

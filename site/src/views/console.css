@@ -19,3 +19,9 @@
 @media (min-width: 64rem) {
   .desks { grid-template-columns: minmax(0, 1.9fr) repeat(2, minmax(0, 1fr)); }
 }
+
+/* In a single column, the actions are wanted sooner than the notes. */
+@media (width < 44rem) {
+  .desk { display: contents; }
+  .desk > :global(.notebook) { order: 1; }
+}

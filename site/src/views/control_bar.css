@@ -4,6 +4,7 @@
   align-items: center;
   gap: 0.6rem 1.5rem;
   padding: 0.7rem 1.2rem;
+  border: 1px solid var(--border);
   border-radius: 0.9rem;
   background: var(--night);
   color: var(--foreground);
@@ -24,4 +25,9 @@
 
 @media (min-width: 60rem) {
   .control-bar { position: sticky; top: calc(var(--look-bars) + 0.25rem); z-index: 2; }
+}
+
+@media (width < 44rem) {
+  .control-bar { column-gap: 0.6rem; padding-inline: 0.8rem; }
+  .time, .end { order: -1; }
 }

@@ -15,7 +15,7 @@ pub view Notebook(drill: Drill) {
     @note = ""
   }
 
-  <section>
+  <section class="notebook">
     <h2 class="eyebrow">"Just now"</h2>
     <form on.submit={add_note()}>
       <div class="input">

@@ -2,4 +2,6 @@
 header :global(svg) { color: var(--channel); }
 p { margin: 0; font: 1.05rem/1.3 var(--font-heading); }
 .stopwatch { color: var(--team); font-size: 1.25rem; font-weight: 700; }
-footer > small { flex: 1 1 12rem; }
+footer > small { flex: 1 1 16rem; }
+header { flex-wrap: nowrap; }
+header > span { white-space: nowrap; }
