@@ -92,6 +92,7 @@ const on_the_clock: List<Inject> = [
   },
 ]
 
+// The team asked for these, so they're urgent enough to reach it even when it's swamped.
 const findings: List<Inject> = [
   Inject {
     id: 61,
@@ -102,6 +103,7 @@ const findings: List<Inject> = [
     timing: after(:action(check_dashboards), 15),
     needs: [trouble(payments), trouble(release)],
     waits: true,
+    is_urgent: true,
     answers: [check_deploys, roll_back],
   },
   Inject {
@@ -113,6 +115,7 @@ const findings: List<Inject> = [
     hint: "This is the cause. A rollback takes two minutes.",
     timing: after(:action(check_deploys), 20),
     needs: [trouble(release)],
+    is_urgent: true,
     answers: [roll_back],
   },
   Inject {
@@ -123,7 +126,19 @@ const findings: List<Inject> = [
     words: "We're slow today, but we're up. Did you know that you retry each payment five times?",
     timing: after(:action(call_provider), 60),
     needs: [trouble(retries), fine(provider)],
+    is_urgent: true,
     answers: [stop_retries],
+  },
+  Inject {
+    id: 64,
+    title: "Paylane is relaxed",
+    channel: :vendor,
+    source: "Tomás, at Paylane",
+    words: "We're up, but a payment takes us three seconds today. How long do you wait for one?",
+    hint: "They get this call in place of the other if the retries are already off.",
+    timing: after(:action(call_provider), 60),
+    needs: [fine(retries), fine(provider)],
+    is_urgent: true,
   },
 ]
 

@@ -35,3 +35,12 @@ test "once Paylane is throttling, it takes both fixes, in either order" {
   expect payment_changes([(600, roll_back), (800, stop_retries)]) == [(950, false)]
   expect payment_changes([(600, stop_retries), (800, roll_back)]) == [(950, false)]
 }
+
+test "what Paylane says depends on whether the retries are off" {
+  var drill = Drill(sample)
+  (other_action, expected) =
+    each((declare, "Paylane picks up"), (stop_retries, "Paylane is relaxed"))
+  expect drill.act(call_provider) and drill.act(other_action) and drill.hold_news(true)
+  drill.skip_to(60)
+  expect drill.offered().map(it => it.title) == ["The pager goes off", expected]
+}
