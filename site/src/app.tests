@@ -200,3 +200,38 @@ test "every screen fits a phone" {
     expect not tab.overflows_horizontally(css("html"))
   }
 }
+
+test "a double click reads out just one card" {
+  tab = start_drill()
+  wait(75s)
+  tab.double_click("I've read it out: The pager goes off")
+  expect on_offer(tab) == ["First complaint"]
+}
+
+test "the system's story is the same whether the time is skipped or sat through" {
+  tab = start_drill()
+  tab.click("Restart the checkout servers")
+  tab.click("Roll back release 4.12")
+  if each(true, false) {
+    wait(3m)
+  } else {
+    // The skips stop at 0:45, 1:00, 2:00 and 3:30.
+    for key in ["r", "s", "s", "r", "s", "s"] { tab.press(key) }
+  }
+
+  end_drill(tab)
+  expect tab.texts(css(".strand-system time")) == ["0:45", "0:45", "2:00", "2:00"]
+  expect tab.texts(css(".strand-system span")) == [
+    "The restart brings a respite",
+    "Card payments: going through",
+    "The rollback finishes",
+    "Release 4.12: rolled back",
+  ]
+}
+
+test "random clicks and typing don't break a drill or the editor" {
+  set_time_limit(2m)
+  tab = start_drill()
+  tab.visit(each("/", "/script"))
+  tab.run_random_steps(80)
+}
