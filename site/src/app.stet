@@ -13,6 +13,13 @@ import ./state/session
 import ./views/briefing { Briefing }
 import ./views/console { DrillConsole }
 
+task warn_of_damage {
+  run while workshop.is_unreadable or session.is_unreadable
+
+  lost = if workshop.is_unreadable { "script" } else { "drills" }
+  toasts.show("The {lost} saved in this browser couldn't be read.", kind: :error, duration: 0s)
+}
+
 view Layout(children: view()) {
   live screen: Text = router.segments().first() else ""
 

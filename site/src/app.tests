@@ -235,3 +235,10 @@ test "random clicks and typing don't break a drill or the editor" {
   tab.visit(each("/", "/script"))
   tab.run_random_steps(80)
 }
+
+test "a saved script that's damaged is reported" {
+  tab = open_tab("/")
+  tab.store(:unsent, "script", "garbage")
+  tab.reload()
+  expect tab.has_text(css(".toast"), "The script saved in this browser couldn't be read.")
+}
