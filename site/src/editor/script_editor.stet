@@ -115,7 +115,7 @@ view ItemList(kind: Kind) {
           class="ghost icon"
           aria-label="Delete {item.title()}"
           data-tip="Delete"
-          on.click={if event.click_count <= 1 { workshop.remove(item.id()) }}
+          on.click={workshop.remove(item.id())}
         >
           <Icon name={icons.trash_2}/>
         </button>

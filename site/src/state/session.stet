@@ -91,11 +91,6 @@ pub fn forget(started_at: Moment) {
 
 pub fn play(move: Move) { _ = change((current, now) => current.play(move, now)) }
 
-// The next card slides under the pointer, so a double click would act on that one too.
-pub fn play_once(click: PointerEvent, move: Move) {
-  if click.click_count <= 1 { play(move) }
-}
-
 pub fn skip() { _ = change((current, now) => current.skip_lull(now)) }
 
 pub fn set_skips_lulls(is_on: Bool) { @skips_lulls = is_on }

@@ -33,10 +33,7 @@ pub view ControlBar(drill: Drill) {
           <Icon name={icons.play}/>"Resume"
         }
       </button>
-      <button
-        disabled={session.end_of_lull is none}
-        on.click={if event.click_count <= 1 { session.skip() }}
-      >
+      <button disabled={session.end_of_lull is none} on.click={session.skip()}>
         <Icon name={icons.fast_forward}/>"Skip ahead"
       </button>
       <button

@@ -1,6 +1,6 @@
 // The column of news: what to read out now, and what's being kept back.
 import icons { Icon }
-import ../rules/drill { Drill, Move }
+import ../rules/drill { Drill }
 import ../rules/outlook { KeptBack }
 import ../rules/script { Inject }
 import ../rules/seconds { clock_text }
@@ -31,21 +31,21 @@ view Offer(inject: Inject) {
       <button
         class="primary"
         aria-label="I've read it out: {inject.title}"
-        on.click={session.play_once(event, :read_out(inject.id))}
+        on.click={session.play(:read_out(inject.id))}
       >
         <Icon name={icons.check}/>"I've read it out"
       </button>
       <button
         class="ghost"
         aria-label="In a minute: {inject.title}"
-        on.click={session.play_once(event, :postpone(inject.id))}
+        on.click={session.play(:postpone(inject.id))}
       >
         "In a minute"
       </button>
       <button
         class="ghost"
         aria-label="Drop: {inject.title}"
-        on.click={session.play_once(event, :drop(inject.id))}
+        on.click={session.play(:drop(inject.id))}
       >
         "Drop"
       </button>
@@ -61,10 +61,7 @@ view Lull(drill: Drill) {
     if session.end_of_lull is some(end) {
       <span class="muted">"The next thing happens in {clock_text(end - drill.now)}."</span>
       <div class="row">
-        <button
-          class.primary={drill.is_team_idle()}
-          on.click={if event.click_count <= 1 { session.skip() }}
-        >
+        <button class.primary={drill.is_team_idle()} on.click={session.skip()}>
           <Icon name={icons.fast_forward}/>"Skip to {clock_text(end)}"
         </button>
         <label data-tip="After {session.patience} quiet seconds with no clue open">

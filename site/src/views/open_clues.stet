@@ -34,14 +34,14 @@ view OpenClue(drill: Drill, reading: Reading) {
       <button
         class="small"
         aria-label="Answered: {inject.title}"
-        on.click={session.play_once(event, :mark_answered(inject.id))}
+        on.click={session.play(:mark_answered(inject.id))}
       >
         "Answered"
       </button>
       <button
         class="small ghost"
         aria-label="Set aside: {inject.title}"
-        on.click={session.play_once(event, :set_aside(inject.id))}
+        on.click={session.play(:set_aside(inject.id))}
       >
         "Set aside"
       </button>
