@@ -33,6 +33,7 @@ pub fn Drill.new(script: Script) -> Drill {
 
 // Returns false if the script has no such action, or the team has taken it already.
 pub fn Drill.act(edit self, id: Id) -> Bool {
+  claim result == (not old @done.has(id) and old @script.actions.any(it => it.id == id))
   claim if not result { identical(self, old self) }
 
   action = @script.actions.first_where(it => it.id == id) else return false

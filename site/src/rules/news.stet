@@ -1,7 +1,7 @@
 // Which injects are offered to the facilitator, and what she can do with one.
 part of drill
 
-pub const postponement = 60
+const postponement = 60
 
 // Why an inject that's due is, or isn't, offered.
 pub type Standing = offered | held_back | untrue(need: State)
@@ -43,9 +43,7 @@ pub fn Drill.offered(self) -> List<Inject> {
 pub proof fn offers_agree(drill: Drill) {
   claim every one in drill.offered() {
     every other in drill.offered() {
-      every need in one.needs {
-        not other.needs.has(State { ..need, is_trouble: not need.is_trouble })
-      }
+      every need in one.needs { not other.needs.has(need.opposite()) }
     }
   }
 }
