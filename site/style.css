@@ -12,7 +12,7 @@
 /* These are declared again under .dark, so that they follow a part of the page that's always dark. */
 :root, .dark {
   --desk: light-dark(#f6f2ea, #14130f);
-  --secondary: light-dark(#eae3d5, #322d28);
+  --secondary: light-dark(#eee8db, #322d28);
   --paper: light-dark(#fffefb, #24211c);
   --fine: light-dark(#17734a, #5fd39a);
   --trouble: light-dark(#b92d2d, #ff8c82);

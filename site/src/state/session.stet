@@ -53,12 +53,13 @@ task tick {
 
   loop {
     @wall = Clock.now()
-    check_in()
     await sleep(250ms)
   }
 }
 
-fn check_in() {
+task check_in {
+  restart on @wall
+
   seen = @last_seen.value else return @last_seen.set(@wall)
   if seen <= @wall < seen + 5s { return }
 
