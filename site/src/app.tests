@@ -242,3 +242,23 @@ test "a saved script that's damaged is reported" {
   tab.reload()
   expect tab.has_text(css(".toast"), "The script saved in this browser couldn't be read.")
 }
+
+test "news that waits stays listed with its reason, and a withdrawal goes after a while" {
+  tab = start_drill()
+  tab.click("Restart the checkout servers")
+  wait(45s)
+  tab.click("Check the dashboards")
+  wait(44s)
+  expect tab.texts(css(".kept-back span"))
+    == ["Timeouts at two seconds", "The pager goes off", "First complaint"]
+  wait(31s)
+  expect tab.texts(css(".kept-back small")) == ["Waiting for Card payments: failing"]
+}
+
+test "a skip stops at news even if that's held back" {
+  tab = start_drill()
+  read_out(tab, "The pager goes off")
+  tab.click("Hold the news")
+  tab.click("Skip ahead")
+  expect clock(tab) == "1:15" and tab.is_visible("Held while the team is swamped")
+}

@@ -15,4 +15,8 @@ test "the room sees a clue only once it has been read out, and never its hint" {
   wait(1s)
   expect room.count(css("blockquote")) == 1 and room.has_text(css("blockquote"), "a wedding")
   expect room.texts(css("time")) == ["1:20"] and not room.screen().contains(hint)
+
+  read_out(tab, "The pager goes off")
+  wait(1s)
+  expect room.texts(css("time")) == ["1:21", "1:20"]
 }

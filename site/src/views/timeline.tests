@@ -1,5 +1,5 @@
-import test_tabs { BrowserTab, css, open_tab }
-import ../facilitator { play_short_drill }
+import test_tabs { BrowserTab, css, open_tab, wait }
+import ../facilitator { end_drill, play_short_drill, read_out, start_drill }
 
 with test_tabs
 
@@ -25,4 +25,15 @@ test "the first screen forecasts a drill in which nobody acts" {
   tab = open_tab("/")
   expect tab.count(css(".pin")) == 11 and tab.count(css("[aria-label='5:30 Charged twice']")) == 1
   expect mark(tab, "In trouble (surging) from 12:00 to 16:00") == "left: 75%; width: 25%;"
+}
+
+test "a clue that was put off and never answered is drawn from when it first came due" {
+  tab = start_drill()
+  tab.click("In a minute: The pager goes off")
+  wait(70s)
+  read_out(tab, "The pager goes off")
+  wait(30s)
+  end_drill(tab)
+  expect mark(tab, "Due, but not read from 0:00 to 1:10") == "left: 0%; width: 70%;"
+  expect mark(tab, "Never answered from 1:10 to 1:40") == "left: 70%; width: 30%;"
 }
