@@ -46,7 +46,6 @@ time { font-family: var(--font-clock); font-size: 0.9em; white-space: nowrap; }
   border-radius: 0.75rem;
   background: var(--paper);
   list-style: none;
-  --background: var(--paper);
 }
 
 .panel > li { display: flex; align-items: baseline; gap: 0.6rem; margin: 0; padding-block: 0.42rem; }

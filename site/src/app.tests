@@ -90,9 +90,9 @@ test "a third open clue holds back the news, until one is closed" {
   wait(4m)
   read_out(tab, "The pager goes off")
   read_out(tab, "First complaint")
-  expect tab.is_visible("Coping, 2 of 3 open")
+  expect tab.is_visible("Coping, 2 clues open")
   read_out(tab, "Called out in public")
-  expect tab.is_visible("Swamped, 3 of 3 open") and on_offer(tab).is_empty()
+  expect tab.is_visible("Swamped, 3 clues open") and on_offer(tab).is_empty()
   expect tab.texts(css(".kept-back span")) == ["A confident guess"]
   tab.click("{each("Answered", "Set aside")}: First complaint")
   expect on_offer(tab) == ["A confident guess"]
@@ -166,7 +166,7 @@ test "the keys run a drill, except while a note is being typed" {
   tab = start_drill()
   for key in ["r", "s", "p", "h"] { tab.press(key) }
   wait(5s)
-  expect clock(tab) == "1:15" and tab.is_visible("Swamped, 1 of 3 open")
+  expect clock(tab) == "1:15" and tab.is_visible("Swamped, 1 clue open")
   tab.press("ctrl+z")
   tab.press("n")
   tab.press("r")

@@ -16,7 +16,7 @@ test "the setup says how many clues swamp the team" {
   tab.click("Drill")
   tab.click("Start the drill")
   read_out(tab, "The pager goes off")
-  expect tab.is_visible("Swamped, 1 of 1 open")
+  expect tab.is_visible("Swamped, 1 clue open")
 }
 
 test "a script that's downloaded opens again as it was" {

@@ -24,7 +24,12 @@
 .pips > .lit { background: var(--pip); }
 
 @media (min-width: 60rem) {
-  .control-bar { position: sticky; top: calc(var(--look-bars) + 0.25rem); z-index: 2; }
+  .control-bar {
+    position: sticky;
+    top: calc(var(--look-bars) + 0.5rem);
+    z-index: 2;
+    box-shadow: 0 0 0 0.5rem var(--desk);
+  }
 }
 
 @media (width < 44rem) {

@@ -59,7 +59,7 @@ view TeamLoad(drill: Drill) {
     </div>
     <span role="status">
       if drill.is_swamped() { "Swamped" } else { "Coping" }
-      ", {open} of {drill.script.capacity} open"
+      ", {open.with_noun("clue", "clues")} open"
     </span>
   </div>
   <label>

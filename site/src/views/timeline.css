@@ -61,7 +61,7 @@ h3 { margin: 0.7rem 0 0.2rem; font: 700 0.85rem var(--font-sans); }
   .pin > :global(svg) { display: none; }
 }
 
-.legend { display: flex; flex-wrap: wrap; gap: 0.3rem 1.1rem; margin: 0; padding: 0; font-size: 0.8rem; }
+.legend { display: flex; flex-wrap: wrap; gap: 0.3rem 1.1rem; margin: 0.7rem 0 0; padding: 0; font-size: 0.8rem; }
 .legend > li { display: flex; align-items: center; gap: 0.35rem; margin: 0; color: var(--muted-foreground); }
 .legend i { width: 1.2rem; height: 0.7rem; border-radius: 2px; }
 .legend .point { width: 0.7rem; }
