@@ -9,6 +9,8 @@ It's written in Stet, whose pages are experimental. It has been tried only in Ch
     stet test           # runs the tests, some of them in Chromium
     stet release        # writes the site to site/dist
 
+A host has to serve index.html for /script, /debrief and /room too.
+
 ## Using it
 
 - **Drill.** Read the briefing to the table and start the clock. Read each card aloud and press *I've read it out*. Tick off the team's actions, which change the facts. *Skip ahead* passes a dull stretch, and *Skip lulls for me* does so by itself.
