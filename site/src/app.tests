@@ -173,6 +173,26 @@ test "the keys run a drill, except while a note is being typed" {
   expect on_offer(tab) == ["First complaint"] and tab.is_focused("Note for the debrief")
 }
 
+test "R reads the top card on offer, and not an earlier one that's kept back" {
+  tab = start_drill()
+  read_out(tab, "The pager goes off")
+  tab.click("Hold the news")
+  wait(75s)
+  tab.click("Check recent deploys")
+  wait(20s)
+  expect tab.texts(css(".kept-back span")) == ["First complaint"]
+  expect on_offer(tab) == ["This morning's release"]
+  tab.press("r")
+  expect on_offer(tab).is_empty() and tab.is_visible("Read at 1:35")
+}
+
+test "the clock runs through an absence of 14 minutes, but not one of 16" {
+  (away, shown) = each((14m, "14:00"), (16m, "0:00"))
+  start_drill().close()
+  wait(away)
+  expect clock(open_tab("/")) == shown
+}
+
 test "the clock runs through a short absence, but not through a night" {
   start_drill().close()
   wait(2m)

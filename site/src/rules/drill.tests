@@ -68,6 +68,80 @@ test "consequences that cue each other at once still come to an end" {
   expect drill.done.size == 3 and drill.timers.is_empty() and drill.facts.holds(trouble(queue))
 }
 
+// A script in which the facts change by themselves at these seconds, and nothing else happens.
+fn flapping(changes: [(Seconds, State)]) -> Script {
+  var script = Script { ..outage, injects: [], consequences: [] }
+  for n, (second, state) in changes {
+    script.consequences.push(Consequence {
+      id: 40 + n,
+      title: "Flap",
+      timing: after(:start, second),
+      sets: [state],
+    })
+  }
+
+  script
+}
+
+test "news is judged by the facts that the consequences of its own second leave" {
+  var script = flapping([(20, fine(payments))])
+  script.injects = [
+    Inject { id: alarm, title: "Down", timing: after(:start, 20), needs: [trouble(payments)] },
+    Inject { id: thanks, title: "Up", timing: after(:start, 20), needs: [fine(payments)] },
+  ]
+
+  var drill = Drill(script)
+  drill.skip_to(20)
+  expect on_offer(drill) == ["Up"]
+}
+
+test "a cue that comes again doesn't restart a countdown, or repeat its news" {
+  var script = flapping([
+    (20, fine(payments)),
+    (25, trouble(payments)),
+    (30, fine(payments)),
+    (60, trouble(payments)),
+    (65, fine(payments)),
+  ])
+  script.injects = [Inject { id: thanks, title: "Up", timing: after(:change(fine(payments)), 15) }]
+
+  var drill = Drill(script)
+  drill.skip_to(500)
+  expect drill.entries.filter(it => it.event is :came_due(_))
+    == [Entry { at: 35, event: :came_due(thanks) }]
+}
+
+test "a consequence that was averted happens if it's cued again, but then no more" {
+  var script = flapping([
+    (20, fine(payments)),
+    (25, trouble(payments)),
+    (40, fine(payments)),
+    (60, trouble(payments)),
+    (70, fine(payments)),
+  ])
+  script.consequences.push(Consequence {
+    id: recovery,
+    title: "Recovery",
+    timing: after(:change(fine(payments)), 10),
+    needs: [fine(payments)],
+  })
+
+  var drill = Drill(script)
+  drill.skip_to(500)
+  expect drill.time_of(:averted(recovery, fine(payments))) == 30
+  expect drill.entries.filter(it => it.event == :happened(recovery)).map(it => Int(it.at)) == [50]
+}
+
+test "a lull ends at a consequence that happens, but not at one that's averted" {
+  var script = flapping([(20, fine(payments)), (120, trouble(payments))])
+  script.consequences += outage.consequences
+
+  var drill = Drill(script)
+  expect drill.end_of_lull() == 20
+  drill.skip_to(20)
+  expect drill.end_of_lull() == 120  // The overflow is averted at 100.
+}
+
 test "an inject is offered from the second that it's due, and is read out once" {
   expect on_offer(drill_at(9)).is_empty()
   var drill = drill_at(10)

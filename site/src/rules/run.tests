@@ -54,3 +54,16 @@ test "a run that has stopped can't be changed" {
   expect not run.play(:act(roll_back), wall(33))
   expect run.steps.size == 1 and run.time(wall(99)) == 30
 }
+
+test "an action can't be unticked once the run has stopped" {
+  var run = Run(outage, wall(0))
+  expect run.play(:act(roll_back), wall(20))
+  run.stop(wall(30))
+  expect not run.untick(roll_back) and run.steps.size == 1
+}
+
+test "an absence pauses the clock only if it's over 15 minutes" {
+  run = Run(outage, wall(0))
+  expect run.abandoned_at(wall(40), wall(40 + 900)) is none
+  expect run.abandoned_at(wall(40), wall(40 + 901)) == wall(40)
+}
