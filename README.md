@@ -36,7 +36,7 @@ The proofs are in site/src/rules: news.stet, passing_time.stet, and response_rul
 - Response times are on the drill's clock. Skipped time counts, and the debrief says how much there was. Paused time doesn't, so reading a clue restarts a paused clock. A clue that the team had already dealt with has no response time.
 - You can't skip while a card is on offer. The page skips by itself only if you ask it to, after 20 seconds with no move and no open clue.
 - An action can be unticked unless a later move depends on it. A drill that has ended can't be resumed.
-- The clock runs on through a reload. If the page is closed or asleep for over 15 minutes, it's paused where it was left. It stops at 24 hours.
+- The clock runs on through a reload. If the page is closed or asleep for over 15 minutes, it's paused where it was left. If the device's clock is set back, the drill's carries on, and loses at most the few seconds since the page last noted the time. It stops at 24 hours.
 - An item of the script can't be deleted while another refers to it.
 
 ## The code

@@ -106,6 +106,12 @@ pub fn Run.abandoned_at(self, last_seen: Moment, now: Moment) -> Moment? {
   if now - left_at > longest_absence { left_at } else { none }
 }
 
+// The device's clock has been set back from `last_seen` to `now`. The stopwatch goes on from what
+// it showed then, or a team's thinking time would be lost.
+pub fn Run.carry_on(edit self, last_seen: Moment, now: Moment) {
+  @set_elapsed(@elapsed(last_seen), now)
+}
+
 pub fn Run.pause(edit self, now: Moment) {
   @set_elapsed(@elapsed(now), now)
   if @watch is :running(_) { @watch = :paused }

@@ -13,7 +13,7 @@ pub const patience = 20
 data Runs { current: Run? = none, ended: List<Run> = [] }
 Runs is Json
 
-live runs = storage.slot("runs", Runs {}, area: :unsent, on.outside_change: @wall = Clock.now())
+live runs = storage.slot("runs", Runs {}, area: :unsent, on.outside_change: read_clock())
 
 // When any tab last saw the clock running. It has its own slot, so that saving it can never
 // overwrite a move from another tab.
@@ -52,33 +52,40 @@ task tick {
   run while @is_running
 
   loop {
-    @wall = Clock.now()
+    read_clock()
+    if not @is_running { return }
     await sleep(250ms)
   }
 }
 
-task check_in {
-  restart on @wall
+// All that follows the device's clock reads it here, so that nothing acts on a jump in it before
+// the stopwatch has been put right.
+fn read_clock() -> ignorable Moment {
+  now = Clock.now()
+  is_recent = @last_seen.value is some(seen) and seen <= now < seen + 5s
+  if not is_recent { check_in(now) }
+  @wall = now
+  now
+}
 
-  seen = @last_seen.value else return @last_seen.set(@wall)
-  if seen <= @wall < seen + 5s { return }
-
-  if @runs.value.current?.abandoned_at(seen, @wall) is some(left_at) {
-    _ = change((current, _) => current.pause(left_at))
+fn check_in(now: Moment) {
+  // Only one tab gets the earlier time, so no jump is made up for twice.
+  seen = @last_seen.change(it => replace(edit it, now)) else return
+  if now < seen {
+    _ = change_run(current => current.carry_on(seen, now))
+  } else if @runs.value.current?.abandoned_at(seen, now) is some(left_at) {
+    _ = change_run(current => current.pause(left_at))
     toasts.show("You were away, so the clock is paused where you left it.", duration: 0s)
   }
-
-  @last_seen.set(@wall)
 }
 
 pub fn start(script: Script) {
-  @wall = Clock.now()
-  fresh = Run(script, @wall)
+  fresh = Run(script, read_clock())
   @runs.change(it => if it.current is none { it.current = fresh })
 }
 
 pub fn finish() {
-  now = Clock.now()
+  now = read_clock()
   @runs.change(it => {
     var current = it.current.take() else return
     current.stop(now)
@@ -116,12 +123,15 @@ pub fn set_running(is_running: Bool) {
   _ = change((current, now) => if is_running { current.resume(now) } else { current.pause(now) })
 }
 
-// Changes the newest saved run. The result is none if another tab has just ended it.
 fn change<R: Owned>(make_change: pure fn(edit Run, Moment) -> R) -> R? {
-  now = Clock.now()
-  @wall = now
+  now = read_clock()
+  change_run(current => make_change(edit current, now))
+}
+
+// Changes the newest saved run. The result is none if another tab has just ended it.
+fn change_run<R: Owned>(make_change: pure fn(edit Run) -> R) -> R? {
   @runs.change(it => if edit it.current is some(current) {
-    some(make_change(edit current, now))
+    some(make_change(edit current))
   } else {
     none
   })

@@ -1,0 +1,61 @@
+import test_tabs { BrowserTab, css, open_tab, wait }
+import ../facilitator { clock, end_drill, read_out, start_drill }
+
+with test_tabs
+
+// A test can't move the page's clock, which shows 09:00 at first. To the page, it's the same if the
+// saved times move the other way.
+fn move_saved_times(tab: BrowserTab, to_hour: Str) {
+  seen = tab.stored(:local, "last-seen") else ""
+  saved = tab.stored(:unsent, "runs") else ""
+  expect seen.contains("T09:") and saved.contains("T09:")
+  tab.store(:local, "last-seen", seen.replace("T09:", "T{to_hour}:"))
+  tab.store(:unsent, "runs", saved.replace("T09:", "T{to_hour}:"))
+}
+
+fn set_clock_back_an_hour(tab: BrowserTab) { move_saved_times(tab, "10") }
+
+fn sleep_for_an_hour(tab: BrowserTab) { move_saved_times(tab, "08") }
+
+test "a response is timed in full if the device's clock is set back, however many tabs see that" {
+  tab = start_drill()
+  for _ in 0..each(0, 2) { _ = open_tab("/room") }
+  read_out(tab, "The pager goes off")
+  wait(60_100ms)
+  set_clock_back_an_hour(tab)
+  wait(60_500ms)
+  tab.click("Declare an incident")
+  end_drill(tab)
+  expect tab.texts(css("tbody td"))[3] == "2:00"
+}
+
+test "a browser that can't save doesn't make up for the same jump again and again" {
+  tab = start_drill()
+  wait(10_100ms)
+  tab.set_storage_full(true)
+  set_clock_back_an_hour(tab)
+  wait(5_500ms)
+  expect clock(tab) == "0:15"
+}
+
+test "setting the device's clock back adds no time to a drill that's paused" {
+  tab = start_drill()
+  wait(10s)
+  tab.click("Pause")
+  set_clock_back_an_hour(tab)
+  tab.click("Resume")
+  wait(5s)
+  expect clock(tab) == "0:15"
+}
+
+test "a long sleep pauses the clock before the page can skip a lull" {
+  tab = open_tab("/")
+  script = `{"title":"T","injects":[{"id":1,"title":"Late","timing":{"delay":7200}}]}`
+  tab.store(:unsent, "script", script)
+  tab.click("Start the drill")
+  tab.click("Skip lulls for me")
+  wait(10_100ms)
+  sleep_for_an_hour(tab)
+  wait(5s)
+  expect clock(tab) == "0:10" and tab.is_visible("Paused")
+}
