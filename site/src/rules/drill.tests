@@ -142,6 +142,14 @@ test "a lull ends at a consequence that happens, but not at one that's averted" 
   expect drill.end_of_lull() == 120  // The overflow is averted at 100.
 }
 
+test "a lull ends at news that's held back, even if it has been held before" {
+  var drill = Drill(Script { ..outage, injects: outage.injects[..1] })
+  expect drill.hold_news(true) and drill.end_of_lull() == 10
+  drill.skip_to(10)
+  expect drill.hold_news(false) and drill.postpone(alarm) and drill.hold_news(true)
+  expect drill.end_of_lull() == 70
+}
+
 test "an inject is offered from the second that it's due, and is read out once" {
   expect on_offer(drill_at(9)).is_empty()
   var drill = drill_at(10)

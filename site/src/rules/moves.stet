@@ -57,9 +57,18 @@ pub fn Drill.end_of_lull(self) -> Seconds? {
   while future.now < max_seconds and not future.timers.is_empty() {
     seen = future.entries.size
     future.skip_to(future.next_stop(max_seconds))
-    is_eventful = future.entries[seen..].any(it => it.event is :happened(_) | :held_back(_))
+    is_eventful = future.entries[seen..].any(it => future.ends_lull(it.event))
     if is_eventful or not future.offered().is_empty() { return future.now }
   }
 
   none
+}
+
+// True news counts even if it's held back, since the facilitator may want to let it through.
+fn Drill.ends_lull(self, event: Event) -> Bool {
+  match event {
+    :happened(_) => true
+    :came_due(id) => @tray.any(it => it.id == id and @facts.allow(it.needs))
+    else => false
+  }
 }

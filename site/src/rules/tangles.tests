@@ -20,10 +20,11 @@ fn some_timing(edit rng: random.Rng) -> Timing {
   Timing { cue, delay: rng.below(4) * 5 }
 }
 
-fn some_script(edit rng: random.Rng) -> Script {
+pub fn some_script(edit rng: random.Rng) -> Script {
   var script = Script { title: "Tangle", capacity: 1 + rng.below(2) }
   for n in 0..3 {
-    script.facts.push(Fact { id: n, name: "Fact", fine: "Up", trouble: "Down" })
+    starts_in_trouble = rng.below(2) == 0
+    script.facts.push(Fact { id: n, name: "Fact", fine: "Up", trouble: "Down", starts_in_trouble })
     script.actions.push(Action { id: 10 + n, title: "Action", sets: some_states(edit rng) })
     script.consequences.push(Consequence {
       id: 20 + n,
@@ -40,7 +41,7 @@ fn some_script(edit rng: random.Rng) -> Script {
       needs: some_states(edit rng),
       waits: rng.below(2) == 0,
       is_urgent: rng.below(4) == 0,
-      answers: [10 + rng.below(3)],
+      answers: List.filled_by(rng.below(3), _ => 10 + rng.below(3)),
     })
   }
 
@@ -62,8 +63,8 @@ fn some_move(edit rng: random.Rng, drill: Drill) -> Move {
 }
 
 // Follows the facts through the log alone, and checks each reading against them.
-fn expect_only_true_news(drill: Drill) {
-  var is_trouble = [false; 3]
+pub fn expect_only_true_news(drill: Drill) {
+  var is_trouble = drill.script.facts.map(it => it.starts_in_trouble)
   for entry in drill.entries {
     if entry.event is :changed(state) { is_trouble[state.fact] = state.is_trouble }
     if entry.event is :read_out(id) {
