@@ -49,11 +49,10 @@ task skip_lulls {
 }
 
 task tick {
-  run while @is_running
+  restart on @is_running
 
-  loop {
+  while @is_running {
     read_clock()
-    if not @is_running { return }
     await sleep(250ms)
   }
 }
