@@ -23,6 +23,20 @@ pub type Drill {
   pub readonly is_holding: Bool = false,
   pub readonly entries: List<Entry> = [],
 }
+  // What's offered is the script's own inject, with all the facts that its author listed.
+  claim every inject in @tray { @script.injects.has(inject) }
+
+  // No clue is read in the future, or answered before it was read.
+  claim every reading in @responses.readings {
+    reading.at <= @now and if reading.outcome is :answered(at, _) { reading.at <= at <= @now }
+  }
+
+  // Time never runs backward, and nothing in the log is ever changed.
+  claim every method {
+    @now >= old @now
+      and @entries.size >= old @entries.size
+      and every i, entry in old @entries { @entries[i] == entry }
+  }
 
 pub fn Drill.new(script: Script) -> Drill {
   var drill = Drill { script, facts: Facts(script.facts) }
@@ -53,6 +67,8 @@ pub fn Drill.time_of(self, event: Event) -> Seconds? {
 }
 
 fn Drill.change_facts(edit self, states: [State]) {
+  claim follows_from(old @facts, states, @facts)
+
   for state in states {
     if @facts.holds(state) { continue }
     @facts.set(state)
@@ -61,8 +77,32 @@ fn Drill.change_facts(edit self, states: [State]) {
   }
 }
 
-// A cue that comes again doesn't restart a countdown, or repeat what has already happened.
+// Each of these states holds afterward, unless the list also has its opposite, and no other fact
+// has changed.
+spec fn follows_from(before: Facts, states: [State], later: Facts) -> Bool {
+  every state: State {
+    if not states.has(state.opposite()) and (states.has(state) or before.holds(state)) {
+      later.holds(state)
+    }
+  }
+}
+
 fn Drill.start_timers(edit self, cue: Cue) {
+  // A cue that comes again doesn't restart a countdown, or repeat what has already happened.
+  claim every id, due in old @timers { @timers.get(id) == due }
+  claim every id, due in @timers {
+    if not (old @timers).has(id) {
+      not @done.has(id) and any it in @script.timings() {
+        it.0 == id and it.1.cue == cue and due == @now + it.1.delay
+      }
+    }
+  }
+
+  // All else that it cues is counting down.
+  claim every it in @script.timings() {
+    if it.1.cue == cue and not @done.has(it.0) { @timers.has(it.0) }
+  }
+
   for (id, timing) in @script.timings() {
     if timing.cue == cue and not @done.has(id) and not @timers.has(id) {
       @timers[id] = @now + timing.delay

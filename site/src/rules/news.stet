@@ -7,6 +7,9 @@ const postponement = 60
 pub type Standing = offered | held_back | untrue(need: State)
 
 pub fn Drill.is_swamped(self) -> Bool {
+  claim result
+    == (@is_holding or @responses.readings.count(it => it.outcome is :awaited) >= @script.capacity)
+
   @is_holding or @responses.awaited().size >= @script.capacity
 }
 
@@ -88,6 +91,14 @@ pub fn Drill.drop(edit self, id: Id) -> Bool {
 
 // This is for a response that the script didn't foresee.
 pub fn Drill.mark_answered(edit self, id: Id) -> Bool {
+  // It's timed from the reading, as an action's answer is.
+  claim result == any it in old @responses.readings { it.inject == id and it.outcome is :awaited }
+  claim if result {
+    any i, before in old @responses.readings {
+      before.inject == id and @responses.readings[i].response_time() == @now - before.at
+    }
+  }
+
   if not @responses.close(id, :answered(@now, none)) { return false }
   @record(:marked_answered(id))
   true
@@ -115,6 +126,11 @@ fn Drill.take_from_tray(edit self, id: Id) -> Bool {
 }
 
 fn Drill.fill_tray(edit self) {
+  // Just the injects whose countdowns have run out join the tray.
+  claim @tray == old @tray + @script.injects.filter(it => (old self).is_due(it.id))
+  claim every inject in @script.injects { not @is_due(inject.id) }
+  claim identical(@facts, old @facts) and withdraws_only_untrue_news(old self, self)
+
   for inject in @script.injects.filter(it => @is_due(it.id)) {
     @timers.swap_remove(inject.id)
     @done.add(inject.id)
@@ -125,7 +141,22 @@ fn Drill.fill_tray(edit self) {
 
 // Withdraws what's untrue and won't wait, and records the first time that each inject is kept back.
 fn Drill.review_tray(edit self) {
-  for inject in copy @tray {
+  claim every inject in @tray { inject.waits or @facts.allow(inject.needs) }
+  claim withdraws_only_untrue_news(old self, self)
+  claim identical(self, Drill { ..old self, tray: @tray, entries: @entries })
+
+  // Nothing else leaves the tray. It goes by id, and a script with a repeated id is refused.
+  claim every inject in old @tray {
+    @tray.has(inject) or any it in old @tray {
+      it.id == inject.id and not it.waits and not @facts.allow(it.needs)
+    }
+  }
+
+  for at, inject in copy @tray {
+    invariant every it in @tray {
+      it.waits or @facts.allow(it.needs) or (old @tray)[at..].has(it)
+    }
+
     match @standing(inject) {
       :offered => {}
       :held_back => @record_once(:held_back(inject.id))
@@ -140,4 +171,11 @@ fn Drill.review_tray(edit self) {
 
 fn Drill.record_once(edit self, event: Event) {
   if @time_of(event) is none { @record(event) }
+}
+
+// Each withdrawal that has been logged since `before` names a need that's untrue in `later`.
+spec fn withdraws_only_untrue_news(before: Drill, later: Drill) -> Bool {
+  every i in before.entries.size..later.entries.size {
+    if later.entries[i].event is :withdrawn(_, need) { not later.facts.holds(need) }
+  }
 }

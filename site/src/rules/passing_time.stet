@@ -56,7 +56,18 @@ fn Drill.run_due(edit self) {
 fn Drill.settle(edit self) {
   claim @now == old @now and identical(@responses, old @responses)
 
+  // News is withdrawn only if it's untrue once the consequences have had their turns.
+  claim withdraws_only_untrue_news(old self, self)
+
+  // No inject is left overdue, and none stays in the tray while it's untrue, unless it waits.
+  claim every inject in @script.injects { not @is_due(inject.id) }
+  claim every inject in @tray { inject.waits or @facts.allow(inject.needs) }
+
   for turn in 0..@script.consequences.size {
+    invariant every i in old @entries.size..@entries.size {
+      @entries[i].event is not :withdrawn(_, _)
+    }
+
     if @is_due(@script.consequences[turn].id) { @resolve(copy @script.consequences[turn]) }
   }
 
@@ -65,6 +76,13 @@ fn Drill.settle(edit self) {
 }
 
 fn Drill.resolve(edit self, consequence: Consequence) {
+  // It happens just if its needs hold. If it's averted, it changes nothing and can be cued again.
+  claim if (old @facts).allow(consequence.needs) {
+    @done.has(consequence.id) and follows_from(old @facts, consequence.sets, @facts)
+  } else {
+    identical(@done, old @done) and identical(@facts, old @facts)
+  }
+
   @timers.swap_remove(consequence.id)
   if @facts.unmet(consequence.needs) is some(need) {
     @record(:averted(consequence.id, need))

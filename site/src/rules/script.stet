@@ -97,6 +97,10 @@ pub fn Script.inject(self, id: Id) -> read Inject? { @injects.first_where(it => 
 
 // The id and timing of everything that's counted down to.
 pub fn Script.timings(self) -> List<(Id, Timing)> {
+  claim result.size == @consequences.size + @injects.size
+  claim every i, it in @consequences { result[i] == (it.id, it.timing) }
+  claim every i, it in @injects { result[@consequences.size + i] == (it.id, it.timing) }
+
   @consequences.map(it => (it.id, it.timing)) + @injects.map(it => (it.id, it.timing))
 }
 
