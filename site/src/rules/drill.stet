@@ -5,6 +5,7 @@ import ./responses { Responses }
 import ./script { Consequence, Cue, Id, Inject, Script, State }
 import ./seconds { Seconds, max_seconds }
 
+part lulls
 part moves
 part news
 part passing_time

@@ -47,28 +47,3 @@ fn Drill.skip(edit self, to: Seconds) -> Bool {
   @skip_to(to)
   true
 }
-
-// When the present dull stretch will end if the team does nothing: the next second in which there's
-// true news, or a consequence happens. It's none if there's news to read now, or nothing to come.
-pub fn Drill.end_of_lull(self) -> Seconds? {
-  if not @offered().is_empty() { return none }
-
-  var future = copy self
-  while future.now < max_seconds and not future.timers.is_empty() {
-    seen = future.entries.size
-    future.skip_to(future.next_stop(max_seconds))
-    is_eventful = future.entries[seen..].any(it => future.ends_lull(it.event))
-    if is_eventful or not future.offered().is_empty() { return future.now }
-  }
-
-  none
-}
-
-// True news counts even if it's held back, since the facilitator may want to let it through.
-fn Drill.ends_lull(self, event: Event) -> Bool {
-  match event {
-    :happened(_) => true
-    :came_due(id) => @tray.any(it => it.id == id and @facts.allow(it.needs))
-    else => false
-  }
-}
