@@ -40,6 +40,8 @@ pub type Drill {
   }
 
 pub fn Drill.new(script: Script) -> Drill {
+  claim result.now == 0
+
   var drill = Drill { script, facts: Facts(script.facts) }
   drill.start_timers(:start)
   drill.settle()

@@ -16,6 +16,11 @@ pub type Move =
 pub fn Drill.play(edit self, move: Move) -> Bool {
   claim if not result { identical(self, old self) }
 
+  // Only a skip moves the clock.
+  claim if result {
+    @now == if move is :skip(to) { to } else { old @now }
+  }
+
   // No move changes when a clue was read, or a response time that has been taken.
   claim every i, before in old @responses.readings {
     @responses.readings[i].at == before.at

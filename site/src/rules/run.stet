@@ -5,6 +5,8 @@ import ./drill { Drill, Move }
 import ./script { Id, Script }
 import ./seconds { Seconds, max_seconds }
 
+part replay
+
 // A phone's screen may lock for a while in the middle of a drill, but not for this long.
 const longest_absence = 15m
 
@@ -22,18 +24,50 @@ pub type Run {
   // What the stopwatch showed when it was last started or stopped.
   banked: Milliseconds = 0,
 }
+  // No move is ever left that the replay would ignore, or make at another second.
+  claim every pub method {
+    if (old self).is_sound() { @is_sound() }
+  }
+
+  // Nothing that's done to the stopwatch changes the moves.
+  claim every pub method except [play, skip_lull, undo, untick] { @steps == old @steps }
+
+  // A run that has stopped never changes.
+  claim every pub method {
+    if old @watch is :stopped { identical(self, old self) }
+  }
 
 pub Run is Json
 
 pub fn Run.new(script: Script, now: Moment) -> Run {
+  claim if Drill(script) returns _ { result.is_sound() }
+
   Run { script, started_at: now, watch: :running(now) }
 }
 
-pub fn Run.time(self, now: Moment) -> Seconds { @elapsed(now) / 1000 }
+pub fn Run.time(self, now: Moment) -> Seconds {
+  // Whatever the device's clock says, the drill's is behind no move.
+  claim if @is_sound() {
+    every step in @steps { step.end() <= result }
+  }
+
+  @elapsed(now) / 1000
+}
+
+// While it runs, the drill's clock keeps pace with the device's, until it has run for a day.
+pub proof fn keeps_pace(run: Run, now: Moment, later: Moment, seconds: Seconds) {
+  require run.watch is :running(since) and since <= now and later - now == 1s * seconds
+  claim run.time(later) == min(run.time(now) + seconds, max_seconds)
+}
 
 pub fn Run.drill_at(self, time: Seconds) -> Drill {
+  claim if replayed(@script, @steps) is some(latest) { identical(result, skipped_to(latest, time)) }
+  claim if replayed(@script, @steps) is not none { result.now == max(time, end_of(@steps)) }
+
   var drill = Drill(@script)
-  for step in @steps {
+  for done, step in @steps {
+    invariant if replayed(@script, @steps[..done]) is some(it) { identical(drill, it) }
+
     drill.skip_to(step.at)
     _ = drill.play(step.move)
   }
@@ -49,11 +83,27 @@ pub fn Run.final_drill(self) -> Drill { @drill_at(@banked / 1000) }
 pub fn Run.play(edit self, move: Move, now: Moment) -> Bool {
   claim if not result { identical(self, old self) }
 
+  // It's taken just if it applies, and is saved under the second that the clock shows.
+  spec step = Step { at: (old self).time(now), move }
+  claim result
+    == (old @watch is not :stopped and played((old self).drill_at(step.at), move) is not none)
+  claim if result and (old self).is_sound() {
+    @steps == old @steps + [step] and @time(now) == step.end()
+  }
+
+  claim if result and move is :read_out(_) { @watch == :running(now) }
+
   var drill = @drill_at(@time(now))
   at = drill.now
+  prove if @is_sound() { at == @time(now) }
   if @watch is :stopped or not drill.play(move) { return false }
 
+  prove if @is_sound() {
+    replayed(@script, @steps) is some(latest) and after_step(latest, step) is not none
+  }
+
   @steps.push(Step { at, move })
+  prove @steps[..@steps.size - 1] == old @steps
   @set_elapsed(max(@elapsed(now), drill.now * 1000), now)
 
   // If the clock stood still after a reading, the team's thinking would go uncounted.
@@ -62,11 +112,19 @@ pub fn Run.play(edit self, move: Move, now: Moment) -> Bool {
 }
 
 pub fn Run.skip_lull(edit self, now: Moment) -> Bool {
+  spec lull_end = (old self).drill_at((old self).time(now)).end_of_lull()
+  claim result == (old @watch is not :stopped and lull_end is not none)
+  claim if result and (old self).is_sound() { @time(now) == lull_end }
+
   @drill_at(@time(now)).end_of_lull() is some(end) and @play(:skip(end), now)
 }
 
 // Takes back the latest move. The clock runs on, but loses any time that the move skipped.
 pub fn Run.undo(edit self, now: Moment) {
+  claim if (old self).is_sound() and @watch is not :stopped and (old @steps).last() is some(last) {
+    @steps + [last] == old @steps and @time(now) == (old self).time(now) - (last.end() - last.at)
+  }
+
   if @watch is :stopped { return }
   step = @steps.pop() else return
   if step.move is :skip(to) { @set_elapsed(@elapsed(now) - (to - step.at) * 1000, now) }
@@ -77,6 +135,11 @@ pub fn Run.undo(edit self, now: Moment) {
 pub fn Run.untick(edit self, action: Id) -> Bool {
   claim if not result { identical(self, old self) }
 
+  // The other moves keep their seconds, and the clock is left alone.
+  spec kept = (old @steps).filter(it => it.move != :act(action))
+  claim if result { identical(self, Run { ..old self, steps: kept }) }
+  claim if @watch is not :stopped and replayed(@script, kept) is not none { result }
+
   others = @steps.filter(step => step.move != :act(action))
   if @watch is :stopped or not can_replay(@script, others) { return false }
   @steps = others
@@ -84,8 +147,18 @@ pub fn Run.untick(edit self, action: Id) -> Bool {
 }
 
 fn can_replay(script: Script, steps: [Step]) -> Bool {
+  claim if result and are_in_order(steps) { replayed(script, steps) is not none }
+  claim if replayed(script, steps) is not none { result }
+
   var drill = Drill(script)
-  for step in steps {
+  for done, step in steps {
+    invariant if are_in_order(steps) {
+      replayed(script, steps[..done]) is some(it) and identical(drill, it)
+    }
+
+    invariant if replayed(script, steps[..done]) is some(it) { identical(drill, it) }
+
+    proof earlier_moves_replay(script, steps, done + 1)
     drill.skip_to(step.at)
     if not drill.play(step.move) { return false }
   }
@@ -109,15 +182,21 @@ pub fn Run.abandoned_at(self, last_seen: Moment, now: Moment) -> Moment? {
 // The device's clock has been set back from `last_seen` to `now`. The stopwatch goes on from what
 // it showed then, or a team's thinking time would be lost.
 pub fn Run.carry_on(edit self, last_seen: Moment, now: Moment) {
+  claim @time(now) == (old self).time(last_seen)
+
   @set_elapsed(@elapsed(last_seen), now)
 }
 
 pub fn Run.pause(edit self, now: Moment) {
+  claim every later: Moment { @time(later) == (old self).time(now) }
+
   @set_elapsed(@elapsed(now), now)
   if @watch is :running(_) { @watch = :paused }
 }
 
 pub fn Run.resume(edit self, now: Moment) {
+  claim @time(now) == (old self).time(now)
+
   if @watch is :paused { @watch = :running(now) }
 }
 
