@@ -32,15 +32,18 @@ pub type Drill {
     reading.at <= @now and if reading.outcome is :answered(at, _) { reading.at <= at <= @now }
   }
 
-  // Time never runs backward, and nothing in the log is ever changed.
+  // Time never runs backward, and neither the script nor anything in the log is ever changed.
   claim every method {
-    @now >= old @now
+    identical(@script, old @script)
+      and @now >= old @now
       and @entries.size >= old @entries.size
       and every i, entry in old @entries { @entries[i] == entry }
   }
 
 pub fn Drill.new(script: Script) -> Drill {
-  claim result.now == 0
+  claim identical(result.script, script)
+    and result.now == 0
+    and result.responses.readings.is_empty()
 
   var drill = Drill { script, facts: Facts(script.facts) }
   drill.start_timers(:start)

@@ -27,6 +27,22 @@ pub fn Drill.play(edit self, move: Move) -> Bool {
       and (before.outcome is not :answered(_, _) or @responses.readings[i] == before)
   }
 
+  // Only a reading adds a clue, and only an action or a mark answers one, each at this second.
+  claim @responses.readings.size
+    == old @responses.readings.size + if result and move is :read_out(_) { 1 } else { 0 }
+  claim every i, reading in @responses.readings {
+    if (old @responses.readings).get(i) is some(before) {
+      reading.inject == before.inject
+        and if reading.outcome is :answered(at, by) and before.outcome is not :answered(_, _) {
+          at == @now and move == answering_move(reading.inject, by)
+        }
+    } else {
+      move == :read_out(reading.inject)
+        and reading.at == @now
+        and reading.outcome is not :answered(_, _)
+    }
+  }
+
   match move {
     :act(id) => @act(id)
     :read_out(id) => @read_out(id)
@@ -40,13 +56,27 @@ pub fn Drill.play(edit self, move: Move) -> Bool {
   }
 }
 
+pub spec fn answering_move(inject: Id, action: Id?) -> Move {
+  if action is some(id) { :act(id) } else { :mark_answered(inject) }
+}
+
 fn Drill.note(edit self, text: Str) -> Bool {
   if text.is_blank() { return false }
   @record(:noted(text.trim()))
   true
 }
 
+// What a skip has to come to: a line in the log, and then every second. Only claims use this.
+pub fn Drill.sit_through(edit self, to: Seconds) -> Bool {
+  if to <= @now { return false }
+  @record(:skipped(to))
+  @wait_until(to)
+  true
+}
+
 fn Drill.skip(edit self, to: Seconds) -> Bool {
+  claim same as Drill.sit_through
+
   if to <= @now { return false }
   @record(:skipped(to))
   @skip_to(to)

@@ -13,6 +13,7 @@ pub fn Drill.wait_until(edit self, end: Seconds) {
 // the order and the times of all that's in the log.
 pub fn Drill.skip_to(edit self, end: Seconds) {
   claim same as Drill.wait_until
+  claim if end <= old @now { identical(self, old self) }
   claim @now == max(end, old @now) and identical(@responses, old @responses)
 
   while @now < end {

@@ -3,7 +3,9 @@ part of run
 
 // The drill once these moves have been made, or none if one of them can't be made at its second.
 spec fn replayed(script: Script, steps: [Step]) -> Drill? {
-  claim if result is some(drill) { drill.now == end_of(steps) }
+  claim if result is some(drill) {
+    identical(drill.script, script) and drill.now == end_of(steps)
+  }
 
   last = steps.last() else return at_start(script)
   after_step(try replayed(script, steps[..steps.size - 1]), last)

@@ -1,11 +1,13 @@
 // One sitting at the table: a script, a stopwatch and the moves that were made. Only this is saved.
 // The drill is worked out from it, so a reload or an undo can't leave one half changed.
 import json { Json }
-import ./drill { Drill, Move }
+import ./drill { Drill, Move, answering_move }
+import ./responses { Reading }
 import ./script { Id, Script }
 import ./seconds { Seconds, max_seconds }
 
 part replay
+part run_rules
 
 // A phone's screen may lock for a while in the middle of a drill, but not for this long.
 const longest_absence = 15m
@@ -62,7 +64,11 @@ pub proof fn keeps_pace(run: Run, now: Moment, later: Moment, seconds: Seconds) 
 
 pub fn Run.drill_at(self, time: Seconds) -> Drill {
   claim if replayed(@script, @steps) is some(latest) { identical(result, skipped_to(latest, time)) }
-  claim if replayed(@script, @steps) is not none { result.now == max(time, end_of(@steps)) }
+  claim if replayed(@script, @steps) is some(latest) {
+    result.now == max(time, end_of(@steps))
+      and identical(result.responses, latest.responses)
+      and if time <= latest.now { identical(result, latest) }
+  }
 
   var drill = Drill(@script)
   for done, step in @steps {
@@ -91,6 +97,10 @@ pub fn Run.play(edit self, move: Move, now: Moment) -> Bool {
     @steps == old @steps + [step] and @time(now) == step.end()
   }
 
+  claim if result and (old self).is_sound() {
+    identical(replayed(@script, @steps), played((old self).drill_at(step.at), move))
+  }
+
   claim if result and move is :read_out(_) { @watch == :running(now) }
 
   var drill = @drill_at(@time(now))
@@ -114,7 +124,13 @@ pub fn Run.play(edit self, move: Move, now: Moment) -> Bool {
 pub fn Run.skip_lull(edit self, now: Moment) -> Bool {
   spec lull_end = (old self).drill_at((old self).time(now)).end_of_lull()
   claim result == (old @watch is not :stopped and lull_end is not none)
-  claim if result and (old self).is_sound() { @time(now) == lull_end }
+  claim if result and (old self).is_sound() and lull_end is some(end) {
+    @time(now) == end
+      and identical(
+        replayed(@script, @steps),
+        played((old self).drill_at((old self).time(now)), :skip(end)),
+      )
+  }
 
   @drill_at(@time(now)).end_of_lull() is some(end) and @play(:skip(end), now)
 }
