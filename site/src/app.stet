@@ -13,6 +13,13 @@ import ./state/session
 import ./views/briefing { Briefing }
 import ./views/console { DrillConsole }
 
+// No control skips by a move of its own, so every skip stops at the end of the lull.
+claim before session.play(move) { move is not :skip(_) }
+
+// Neither of these can be undone.
+claim before session.finish() { dialog.confirm returned true }
+claim before session.forget(_) { dialog.confirm returned true }
+
 task warn_of_damage {
   run while workshop.is_unreadable or session.is_unreadable
 
