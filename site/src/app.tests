@@ -186,6 +186,15 @@ test "R reads the top card on offer, and not an earlier one that's kept back" {
   expect on_offer(tab).is_empty() and tab.is_visible("Read at 1:35")
 }
 
+test "holding R down reads just one card" {
+  tab = start_drill()
+  wait(75s)
+  tab.key_down("r")
+  tab.key_repeat("r")
+  tab.key_up("r")
+  expect on_offer(tab) == ["First complaint"]
+}
+
 test "the clock runs through an absence of 14 minutes, but not one of 16" {
   (away, shown) = each((14m, "14:00"), (16m, "0:00"))
   start_drill().close()

@@ -50,3 +50,12 @@ test "an inject is flagged once nothing leads to it" {
   expect tab.texts(css(".items .alert"))
     == ["This can never come up. Nothing leads to the change to “Double charges: owed back”."]
 }
+
+test "Undo can't erase what another tab has done to the script" {
+  tab = open_tab("/script")
+  other = open_tab("/script")
+  tab.click("Delete First complaint")
+  expect not tab.is_disabled("Undo")
+  other.click("Delete A confident guess")
+  expect tab.is_disabled("Undo")
+}

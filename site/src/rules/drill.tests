@@ -132,6 +132,22 @@ test "a consequence that was averted happens if it's cued again, but then no mor
   expect drill.entries.filter(it => it.event == :happened(recovery)).map(it => Int(it.at)) == [50]
 }
 
+test "a consequence that's cued after its turn waits for the next second, or a move in this one" {
+  var script = flapping([(20, fine(payments))])
+  script.consequences.insert(0, Consequence {
+    id: recovery,
+    title: "Late",
+    timing: after(:change(fine(payments)), 0),
+  })
+
+  var drill = Drill(script)
+  drill.skip_to(20)
+  has_move = each(false, true)
+  if has_move { expect drill.hold_news(true) }
+  drill.skip_to(30)
+  expect drill.time_of(:happened(recovery)) == if has_move { 20 } else { 21 }
+}
+
 test "a lull ends at a consequence that happens, but not at one that's averted" {
   var script = flapping([(20, fine(payments)), (120, trouble(payments))])
   script.consequences += outage.consequences

@@ -66,4 +66,7 @@ test "an absence pauses the clock only if it's over 15 minutes" {
   run = Run(outage, wall(0))
   expect run.abandoned_at(wall(40), wall(40 + 900)) is none
   expect run.abandoned_at(wall(40), wall(40 + 901)) == wall(40)
+
+  // The page was last seen long before this run began.
+  expect run.abandoned_at(wall(-5000), wall(1)) is none
 }

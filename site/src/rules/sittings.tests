@@ -137,7 +137,14 @@ fn expect_same_debrief(drill: Drill, sitting: PlainSitting) {
 
 test "a run agrees with a plain one, whatever is done to it" (seed: u32) {
   set_time_limit(2m)
-  var rng = random.new(seed), wall = Clock.now()
+
+  // Some tangles turn up only once in hundreds of sittings.
+  var rng = random.new(seed)
+  for _ in 0..30 { expect_same_sitting(edit rng) }
+}
+
+fn expect_same_sitting(edit rng: random.Rng) {
+  var wall = Clock.now()
   script = some_script(edit rng)
   var run = Run(script, wall), sitting = PlainSitting { drill: PlainDrill(script) }
 

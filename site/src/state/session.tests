@@ -59,3 +59,32 @@ test "a long sleep pauses the clock before the page can skip a lull" {
   wait(5s)
   expect clock(tab) == "0:10" and tab.is_visible("Paused")
 }
+
+test "the page skips no lull by itself while the clock is paused, or the news is held" {
+  tab = start_drill()
+  tab.click("Drop: The pager goes off")
+  wait(25s)
+  (control, shown) = each(("Pause", "0:25"), ("Hold the news", "0:55"))
+  tab.click(control)
+  tab.click("Skip lulls for me")
+  wait(30s)
+  expect clock(tab) == shown
+}
+
+test "the page waits 20 seconds after one skip before it makes another" {
+  tab = start_drill()
+  tab.click("Drop: The pager goes off")
+  tab.click("Restart the checkout servers")
+  tab.click("Skip lulls for me")
+  wait(20s)
+  expect clock(tab) == "0:45"
+  wait(10s)
+  expect clock(tab) == "0:55"
+}
+
+test "saved drills that are damaged are reported" {
+  tab = open_tab("/")
+  tab.store(:unsent, "runs", "garbage")
+  tab.reload()
+  expect tab.has_text(css(".toast"), "The drills saved in this browser couldn't be read.")
+}

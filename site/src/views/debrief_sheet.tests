@@ -67,3 +67,12 @@ test "an earlier debrief can be opened and deleted, which leaves the other" {
   tab.reload()
   expect tab.texts(css(".stats dd"))[0] == "0:05" and tab.count(css("[aria-pressed]")) == 0
 }
+
+test "a clue that's set aside gets no response time" {
+  tab = start_drill()
+  read_out(tab, "The pager goes off")
+  wait(10s)
+  tab.click("Set aside: The pager goes off")
+  end_drill(tab)
+  expect tab.texts(css("tbody td"))[3..] == ["–", "Set aside unanswered"]
+}

@@ -20,3 +20,11 @@ test "the room sees a clue only once it has been read out, and never its hint" {
   wait(1s)
   expect room.texts(css("time")) == ["1:21", "1:20"]
 }
+
+test "the room is told when the drill is paused" {
+  room = open_tab("/room")
+  tab = start_drill()
+  expect room.texts(css("header .badge"))[0] == "This is a drill"
+  tab.click("Pause")
+  expect room.texts(css("header .badge"))[0] == "Paused"
+}

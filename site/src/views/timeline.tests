@@ -37,3 +37,13 @@ test "a clue that was put off and never answered is drawn from when it first cam
   expect mark(tab, "Due, but not read from 0:00 to 1:10") == "left: 0%; width: 70%;"
   expect mark(tab, "Never answered from 1:10 to 1:40") == "left: 70%; width: 30%;"
 }
+
+test "a clue that the team had already dealt with isn't drawn as unanswered" {
+  tab = start_drill()
+  tab.click("Declare an incident")
+  read_out(tab, "The pager goes off")
+  wait(10s)
+  end_drill(tab)
+  expect mark(tab, "Read out at 0:00") == "left: 0%; width: 0%;"
+  expect tab.count(css(".track > [aria-label^='Never answered']")) == 0
+}
