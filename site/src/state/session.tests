@@ -74,12 +74,16 @@ test "the page skips no lull by itself while the clock is paused, or the news is
 test "the page waits 20 seconds after one skip before it makes another" {
   tab = start_drill()
   tab.click("Drop: The pager goes off")
-  tab.click("Restart the checkout servers")
+  tab.click("Roll back release 4.12")
   tab.click("Skip lulls for me")
   wait(20s)
-  expect clock(tab) == "0:45"
-  wait(10s)
-  expect clock(tab) == "0:55"
+  tab.click("Drop: First complaint")
+  wait(20s)
+  expect clock(tab) == "2:00"  // The rollback finishes, which gives her nothing to read.
+  wait(19s)
+  expect clock(tab) == "2:19"
+  wait(1s)
+  expect clock(tab) == "2:30"
 }
 
 test "saved drills that are damaged are reported" {
