@@ -10,6 +10,9 @@ import ../rules/wording { move_text }
 // How many seconds of quiet make a lull that the page may skip by itself.
 pub const patience = 20
 
+// Another tab may have read the same clock a moment later, which doesn't mean that it was set back.
+const jitter = 1s
+
 data Runs { current: Run? = none, ended: List<Run> = [] }
 Runs is Json
 
@@ -61,7 +64,7 @@ task tick {
 // the stopwatch has been put right.
 fn read_clock() -> ignorable Moment {
   now = Clock.now()
-  is_recent = @last_seen.value is some(seen) and seen <= now < seen + 5s
+  is_recent = @last_seen.value is some(seen) and seen - jitter <= now < seen + 5s
   if not is_recent { check_in(now) }
   @wall = now
   now
@@ -70,7 +73,7 @@ fn read_clock() -> ignorable Moment {
 fn check_in(now: Moment) {
   // Only one tab gets the earlier time, so no jump is made up for twice.
   seen = @last_seen.change(it => replace(edit it, now)) else return
-  if now < seen {
+  if now < seen - jitter {
     _ = change_run(current => current.carry_on(seen, now))
   } else if @runs.value.current?.abandoned_at(seen, now) is some(left_at) {
     _ = change_run(current => current.pause(left_at))

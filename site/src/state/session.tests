@@ -1,3 +1,4 @@
+import json
 import test_tabs { BrowserTab, css, open_tab, wait }
 import ../facilitator { clock, end_drill, read_out, start_drill }
 
@@ -36,6 +37,15 @@ test "a browser that can't save doesn't make up for the same jump again and agai
   set_clock_back_an_hour(tab)
   wait(5_500ms)
   expect clock(tab) == "0:15"
+}
+
+test "a tab that noted the time a moment later isn't taken for a clock that was set back" {
+  tab = start_drill()
+  wait(1s)
+  saved = tab.stored(:unsent, "runs")
+  tab.store(:local, "last-seen", json.encode(Clock.now() + 600ms))
+  wait(1s)
+  expect tab.stored(:unsent, "runs") == saved
 }
 
 test "setting the device's clock back adds no time to a drill that's paused" {
