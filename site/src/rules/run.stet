@@ -63,6 +63,7 @@ pub proof fn keeps_pace(run: Run, now: Moment, later: Moment, seconds: Seconds) 
 }
 
 pub fn Run.drill_at(self, time: Seconds) -> Drill {
+  // It's what every move leaves, with only time passing since the latest.
   claim if replayed(@script, @steps) is some(latest) { identical(result, skipped_to(latest, time)) }
   claim if replayed(@script, @steps) is some(latest) {
     result.now == max(time, end_of(@steps))
@@ -94,26 +95,18 @@ pub fn Run.play(edit self, move: Move, now: Moment) -> Bool {
   claim result
     == (old @watch is not :stopped and played((old self).drill_at(step.at), move) is not none)
   claim if result and (old self).is_sound() {
-    @steps == old @steps + [step] and @time(now) == step.end()
-  }
-
-  claim if result and (old self).is_sound() {
-    identical(replayed(@script, @steps), played((old self).drill_at(step.at), move))
+    @steps == old @steps + [step]
+      and @time(now) == step.end()
+      and identical(replayed(@script, @steps), played((old self).drill_at(step.at), move))
   }
 
   claim if result and move is :read_out(_) { @watch == :running(now) }
 
   var drill = @drill_at(@time(now))
   at = drill.now
-  prove if @is_sound() { at == @time(now) }
   if @watch is :stopped or not drill.play(move) { return false }
 
-  prove if @is_sound() {
-    replayed(@script, @steps) is some(latest) and after_step(latest, step) is not none
-  }
-
   @steps.push(Step { at, move })
-  prove @steps[..@steps.size - 1] == old @steps
   @set_elapsed(max(@elapsed(now), drill.now * 1000), now)
 
   // If the clock stood still after a reading, the team's thinking would go uncounted.

@@ -11,10 +11,8 @@ pub proof fn only_true_news_was_read(run: Run, position: Int, id: Id) {
     }
 
   earlier_moves_replay(run.script, run.steps, position + 1)
-  prove run.steps[..position + 1][..position] == run.steps[..position]
   if replayed(run.script, run.steps[..position]) is some(before) {
     step = run.steps[position]
-    prove after_step(before, step) is not none
     drill = skipped_to(before, step.at)
     prove played(drill, :read_out(id)) is not none
     prove identical(drill.script, run.script)
@@ -32,10 +30,11 @@ pub fn skips_as_if_it_waited(take run: Run, now: Moment) -> ProofOnly<Bool> {
   var skipper = copy patient
   _ = patient.sit_through(end)
   _ = skipper.play(:skip(end))
+
+  // The move itself is as good as waiting. What remains is that the run saves and replays it.
   prove identical(skipper, patient)
   if not run.skip_lull(now) { return proof_only(true) }
 
-  prove identical(replayed(run.script, run.steps), some(skipper))
   shown = run.drill_at(run.time(now))
   proof_only(identical(shown, patient))
 }
