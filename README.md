@@ -20,21 +20,27 @@ A host has to serve index.html for /script, /debrief and /room too.
 
 ## The rules, and what's proved
 
-**No inject is offered that contradicts the current facts.** It's proved that every fact which an offered inject depends on holds, that no two offers disagree about a fact, and that only an offered inject can be marked as read. It's also proved that a swamped team is offered only urgent news, and that nothing else keeps back a true inject that's due. That injects come due on time, that actions and consequences change the right facts, and when a team counts as swamped are only tested. The page goes by the facts that the author listed, and can't judge an inject's words.
+**No inject is offered that contradicts the current facts.** It's proved that an offered inject is one of the script's own, that every fact which it depends on holds, and that no two offers disagree about a fact. Whatever a run has on record as read out was true at that second, even after undoing or unticking. A swamped team is offered only urgent news, and nothing else keeps back a true inject that's due. News is logged as withdrawn only if it's untrue once that second's consequences have had their turns. The page goes by the facts that the author listed, and can't judge an inject's words.
 
-**Skipping ahead processes consequences in the same order as waiting would.** It's proved, for any script and from any point, that a skip leaves exactly the drill that visiting every second would, down to the order and times in its log. The two share the code that runs a single second, which is only tested. So is the choice of where a skip stops.
+**Skipping ahead processes consequences in the same order as waiting would.** It's proved, for any script and from any point, that *Skip ahead* leaves exactly the drill that logging the skip and then visiting every second would, down to the order and times in its log. It stops at the first second in which a consequence happens or there's true news, and does nothing while a card is on offer.
 
-**Response time is counted from when a clue was actually read out.** It's proved that if a clue is read, time passes and an action answers it, its response time is just the time since the reading. No later move changes a reading's time, or a response time once it's taken, short of undoing or unticking. The time of a clue that's marked *Answered* by hand, and the debrief's sums, are only tested.
+Skipping and waiting share the code that runs a single second, so those proofs can't see a mistake there. These parts of it are proved by themselves: a cue starts just its own countdowns and restarts none, a consequence changes the facts that it lists just if its conditions hold, one that's averted isn't used up, and an inject comes due just when its countdown has run out. How they're put together is only tested: the order of consequences within a second, the facts at the start, and which facts and cues follow from each move.
 
-The proofs are in site/src/rules: news.stet, passing_time.stet, and response_rule.stet with moves.stet. They cover a drill at a given second. The stopwatch, saving, undo, the editor and all that's drawn are only tested, by page tests that read the figures back, and by random scripts that are played both with skips and second by second.
+**Response time is counted from when a clue was actually read out.** It's proved that a move is saved under the second that the clock shows, and that every response time runs from a saved reading to a saved action, or to a press of *Answered*. It's never negative. An action answers just the unanswered clues that name it. No later move changes a reading's time, or a response time once it's taken, short of undoing or unticking. A reading starts the clock, which then keeps pace with the device's. The debrief's sums are only tested.
+
+**Undoing, unticking, pausing and the device's clock can't break those rules.** A run is saved as its moves. It's proved that, whatever is done to it and whatever the device's clock says, each of them can be made again at its own second, and the drill's clock is behind none. Undo takes back just the latest move and any time that it skipped. An untick is refused just if the other moves couldn't be made without it. A run that has stopped never changes. It's also proved, by Stet's experimental model of a page, that no control passes the run a skip of its own making, and that a drill is ended or deleted only after a yes.
+
+**Where the proofs stop.** They cover a run that the page made. One that was edited in storage, or saved by a version with other rules, isn't checked as it's loaded, and a move in it that no longer applies is ignored. Noticing an absence or a clock that was set back, automatic skipping, saving, sharing between tabs, the editor and all that's drawn are only tested. That a script has no repeated or missing id is checked on every change to it, and isn't proved.
+
+The claims are in site/src/rules, beside the code that they're about, and run_rules.stet has the three rules for a whole run. Page tests read the figures back. In sittings.tests, random scripts are played with pauses, undoing, unticking, reloads and a clock that jumps back, and compared after every step with plain_drill.tests, a slow drill that shares only types with the real one. A page test can't move the page's clock, so those of a sleep or a jump move the saved times instead.
 
 ## What the brief left open
 
 - A team is swamped when three clues await an answer, or as many as the script's Setup says, or while you hold the news. Urgent news still gets through. *Answered* or *Set aside* takes a clue off the count.
 - A fact has two states. An inject that's due but untrue is withdrawn for good, unless it's set to wait. That can happen while you're reading it, and it then counts as never heard.
-- Each action, inject and consequence happens at most once. A consequence whose conditions fail doesn't happen, unless it's cued again. Within a second, consequences go in the script's order and injects come last.
+- Each action, inject and consequence happens at most once. A consequence whose conditions fail doesn't happen, unless it's cued again. Within a second, consequences go in the script's order and injects come last. A consequence that's cued with no delay after its turn waits for the next second, or for an action, a reading or a hold in this one.
 - Response times are on the drill's clock. Skipped time counts, and the debrief says how much there was. Paused time doesn't, so reading a clue restarts a paused clock. A clue that the team had already dealt with has no response time.
-- You can't skip while a card is on offer. The page skips by itself only if you ask it to, after 20 seconds with no move and no open clue.
+- You can't skip while a card is on offer. A skip stops at true news even if that's held back. The page skips by itself only if you ask it to, after 20 seconds with no move and no open clue, and not while the clock is paused or the news is held.
 - An action can be unticked unless a later move depends on it. A drill that has ended can't be resumed.
 - The clock runs on through a reload. If the page is closed or asleep for over 15 minutes, it's paused where it was left. If the device's clock is set back, the drill's carries on, and loses at most the few seconds since the page last noted the time. It stops at 24 hours.
 - An item of the script can't be deleted while another refers to it.
