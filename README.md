@@ -28,7 +28,7 @@ Skipping and waiting share the code that runs a single second, so those proofs c
 
 **Response time is counted from when a clue was actually read out.** It's proved that a move is saved under the second that the clock shows, and that every response time runs from a saved reading to a saved action, or to a press of *Answered*. It's never negative. An action answers just the unanswered clues that name it. No later move changes a reading's time, or a response time once it's taken, short of undoing or unticking. A reading starts the clock, which then keeps pace with the device's. The debrief's sums are only tested.
 
-**Undoing, unticking, pausing and the device's clock can't break those rules.** A run is saved as its moves. It's proved that, whatever is done to it and whatever the device's clock says, each of them can be made again at its own second, and the drill's clock is behind none. Undo takes back just the latest move and any time that it skipped. An untick is refused just if the other moves couldn't be made without it. A run that has stopped never changes. It's also proved, by Stet's experimental model of a page, that no control passes the run a skip of its own making, and that a drill is ended or deleted only after a yes.
+**Undoing, unticking, pausing and the device's clock can't break those rules.** A run is saved as its moves. It's proved that, whatever is done to it and whatever the device's clock says, each of them can be made again at its own second, and the drill's clock is behind none. Undo takes back just the latest move and any time that it skipped. A run that has stopped never changes, and until then an untick is refused just if the other moves couldn't be made without that action. It's also proved, by Stet's experimental model of a page, that no control passes the run a skip of its own making, and that a drill is ended or deleted only after a yes.
 
 **Where the proofs stop.** They cover a run that the page made. One that was edited in storage, or saved by a version with other rules, isn't checked as it's loaded, and a move in it that no longer applies is ignored. Noticing an absence or a clock that was set back, automatic skipping, saving, sharing between tabs, the editor and all that's drawn are only tested. That a script has no repeated or missing id is checked on every change to it, and isn't proved.
 

@@ -127,11 +127,17 @@ fn Drill.take_from_tray(edit self, id: Id) -> Bool {
 
 fn Drill.fill_tray(edit self) {
   // Just the injects whose countdowns have run out join the tray.
-  claim @tray == old @tray + @script.injects.filter(it => (old self).is_due(it.id))
+  claim @tray
+    == old @tray
+      + @script.injects.filter(it => (old @timers).get(it.id) is some(due) and due <= @now)
   claim every inject in @script.injects { not @is_due(inject.id) }
   claim identical(@facts, old @facts) and withdraws_only_untrue_news(old self, self)
 
-  for inject in @script.injects.filter(it => @is_due(it.id)) {
+  arrivals = @script.injects.filter(it => @is_due(it.id))
+  for at, inject in arrivals {
+    // Only the injects that are still to be moved are overdue.
+    invariant every it in @script.injects { not @is_due(it.id) or arrivals[at..].has(it) }
+
     @timers.swap_remove(inject.id)
     @done.add(inject.id)
     @record(:came_due(inject.id))

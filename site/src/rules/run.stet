@@ -109,6 +109,9 @@ pub fn Run.play(edit self, move: Move, now: Moment) -> Bool {
   @steps.push(Step { at, move })
   @set_elapsed(max(@elapsed(now), drill.now * 1000), now)
 
+  // This keeps the proof quick.
+  prove @watch is :paused or @watch == :running(now)
+
   // If the clock stood still after a reading, the team's thinking would go uncounted.
   if move is :read_out(_) { @resume(now) }
   true
@@ -205,6 +208,7 @@ pub fn Run.pause(edit self, now: Moment) {
 
 pub fn Run.resume(edit self, now: Moment) {
   claim @time(now) == (old self).time(now)
+  claim @watch == if old @watch is :paused { :running(now) } else { old @watch }
 
   if @watch is :paused { @watch = :running(now) }
 }
