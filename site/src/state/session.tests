@@ -102,3 +102,15 @@ test "saved drills that are damaged are reported" {
   tab.reload()
   expect tab.has_text(css(".toast"), "The drills saved in this browser couldn't be read.")
 }
+
+test "a debrief says so if a saved reading can't be made again" {
+  tab = start_drill()
+  read_out(tab, "The pager goes off")
+  end_drill(tab)
+  expect tab.count(css(".alert")) == 0
+
+  saved = tab.stored(:unsent, "runs") else ""
+  tab.store(:unsent, "runs", saved.replace(`"read_out":51`, `"read_out":52`))
+  tab.reload()
+  expect tab.has_text(css(".alert"), "may be wrong")
+}
