@@ -114,3 +114,28 @@ test "a debrief says so if a saved reading can't be made again" {
   tab.reload()
   expect tab.has_text(css(".alert"), "may be wrong")
 }
+
+test "a drill and its debrief warn just if a saved move can't be made at its second" {
+  tab = start_drill()
+  wait(5s)
+  read_out(tab, "The pager goes off")
+  tab.click("Set aside: The pager goes off")
+  tab.click("Call Paylane")
+  tab.click("Skip ahead")
+  tab.click("Drop: Paylane picks up")
+  if each(true, false) { end_drill(tab) }
+
+  (before, after, warnings) = each(
+    (`"act":13`, `"act":13`, 0),
+    (`"act":13`, `"act":99`, 1),
+    (`"set_aside":51`, `"set_aside":52`, 1),
+    (`"skip":65`, `"skip":1`, 1),
+    (`"drop":63`, `"drop":64`, 1),
+    (`"at":65`, `"at":60`, 1),
+  )
+  saved = tab.stored(:unsent, "runs") else ""
+  expect saved.contains(before)
+  tab.store(:unsent, "runs", saved.replace(before, after))
+  tab.reload()
+  expect tab.count(css(".alert")) == warnings
+}
