@@ -158,21 +158,19 @@ pub fn Run.untick(edit self, action: Id) -> Bool {
   true
 }
 
+// It's false of a run that was damaged in storage, or that a version with other rules saved.
+pub fn Run.is_intact(self) -> Bool { can_replay(@script, @steps) }
+
 fn can_replay(script: Script, steps: [Step]) -> Bool {
-  claim if result and are_in_order(steps) { replayed(script, steps) is not none }
-  claim if replayed(script, steps) is not none { result }
+  claim result == (replayed(script, steps) is not none)
 
   var drill = Drill(script)
   for done, step in steps {
-    invariant if are_in_order(steps) {
-      replayed(script, steps[..done]) is some(it) and identical(drill, it)
-    }
-
-    invariant if replayed(script, steps[..done]) is some(it) { identical(drill, it) }
+    invariant replayed(script, steps[..done]) is some(it) and identical(drill, it)
 
     proof earlier_moves_replay(script, steps, done + 1)
     drill.skip_to(step.at)
-    if not drill.play(step.move) { return false }
+    if drill.now != step.at or not drill.play(step.move) { return false }
   }
 
   true

@@ -33,6 +33,7 @@ pub live is_running = @runs.value.current?.watch is some(:running(_))
 pub live end_of_lull = @drill?.end_of_lull()
 pub live last_move = @runs.value.current?.steps.last()?.move
 pub live is_unreadable = @runs.is_unreadable
+pub live is_intact = @runs.value.current?.is_intact() else true
 pub live ended = @runs.value.ended
 
 // The seconds until the page skips by itself. It won't while the team has a clue to think about.

@@ -8,6 +8,7 @@ import ../rules/story
 import ../rules/wording { title_of }
 import ./clue_table { ClueTable }
 import ./debrief_tools { DebriefTools }
+import ./parts { DamageWarning }
 import ./story_list { StoryList }
 import ./timeline { Timeline }
 
@@ -22,6 +23,7 @@ pub view DebriefSheet(sitting: Run) {
     </hgroup>
     <DebriefTools sitting={sitting}/>
   </header>
+  if not sitting.is_intact() { <DamageWarning/> }
   <Figures drill={@drill}/>
   <section><h2>"Timeline"</h2><Timeline drill={@drill}/></section>
   <section>

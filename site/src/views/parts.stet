@@ -25,3 +25,9 @@ pub view CueCard(inject: Inject, children: view()) {
     children()
   </article>
 }
+
+pub view DamageWarning() {
+  <p class="alert warning">
+    "Some of this drill's saved moves no longer fit its script, so what's shown may be wrong."
+  </p>
+}
