@@ -148,6 +148,47 @@ test "a consequence that's cued after its turn waits for the next second, or a m
   expect drill.time_of(:happened(recovery)) == if has_move { 20 } else { 21 }
 }
 
+// Payments recover at 0:20, which at once lengthens the queue. That's listed first.
+fn chain() -> Script {
+  var script = flapping([(20, fine(payments))])
+  script.consequences.insert(0, Consequence {
+    id: recovery,
+    title: "Rush",
+    timing: after(:change(fine(payments)), 0),
+    sets: [trouble(queue)],
+  })
+
+  script
+}
+
+test "news is judged after a consequence with no delay, wherever that's listed" {
+  var script = chain()
+  script.injects = [
+    Inject { id: thanks, title: "Short", timing: after(:start, 20), needs: [fine(queue)] },
+    Inject { id: alarm, title: "Long", timing: after(:start, 20), needs: [trouble(queue)] },
+  ]
+
+  var drill = Drill(script)
+  drill.skip_to(20)
+  expect on_offer(drill) == ["Long"]
+}
+
+test "holding the news just after a skip doesn't change the order of consequences" {
+  var script = chain()
+  script.consequences.insert(0, Consequence {
+    id: overflow,
+    title: "Overflow",
+    timing: after(:start, 21),
+    needs: [trouble(queue)],
+  })
+
+  var drill = Drill(script)
+  drill.skip_to(20)
+  if each(true, false) { expect drill.hold_news(true) }
+  drill.skip_to(30)
+  expect drill.time_of(:happened(recovery)) == 20 and drill.time_of(:happened(overflow)) == 21
+}
+
 test "a lull ends at a consequence that happens, but not at one that's averted" {
   var script = flapping([(20, fine(payments)), (120, trouble(payments))])
   script.consequences += outage.consequences
