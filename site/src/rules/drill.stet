@@ -40,7 +40,19 @@ pub type Drill {
       and every i, entry in old @entries { @entries[i] == entry }
   }
 
+  // Whatever the system is due to do has been done, before anyone is shown the facts or the news.
+  claim every pub method {
+    if (old self).is_up_to_date() { @is_up_to_date() }
+  }
+
+spec fn Drill.is_up_to_date(self) -> Bool {
+  every it in @script.consequences {
+    if @timers.get(it.id) is some(due) { due > @now }
+  }
+}
+
 pub fn Drill.new(script: Script) -> Drill {
+  claim result.is_up_to_date()
   claim identical(result.script, script)
     and result.now == 0
     and result.responses.readings.is_empty()

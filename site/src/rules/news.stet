@@ -112,6 +112,9 @@ pub fn Drill.set_aside(edit self, id: Id) -> Bool {
 
 // The facilitator can see that a team is swamped before any count does.
 pub fn Drill.hold_news(edit self, is_holding: Bool) -> Bool {
+  // The pretend system takes no notice, so its story can't depend on when she presses this.
+  claim if (old self).is_up_to_date() { identical(@facts, old @facts) }
+
   if @is_holding == is_holding { return false }
   @is_holding = is_holding
   @record(:holding(is_holding))
