@@ -38,7 +38,7 @@ The claims are in site/src/rules, beside the code that they're about, and run_ru
 
 - A team is swamped when three clues await an answer, or as many as the script's Setup says, or while you hold the news. Urgent news still gets through. *Answered* or *Set aside* takes a clue off the count.
 - A fact has two states. An inject that's due but untrue is withdrawn for good, unless it's set to wait. That can happen while you're reading it, and it then counts as never heard.
-- Each action, inject and consequence happens at most once. A consequence whose conditions fail doesn't happen, unless it's cued again. Within a second, consequences go in the script's order and injects come last. A consequence that's cued with no delay after its turn waits for the next second, or for an action, a reading or a hold in this one.
+- Each action, inject and consequence happens at most once. A consequence whose conditions fail doesn't happen, unless it's cued again. Of the consequences that are due, the earliest in the script goes next, even if it has only just been cued. Injects come last in a second.
 - Response times are on the drill's clock. Skipped time counts, and the debrief says how much there was. Paused time doesn't, so reading a clue restarts a paused clock. A clue that the team had already dealt with has no response time.
 - You can't skip while a card is on offer. A skip stops at true news even if that's held back. The page skips by itself only if you ask it to, after 20 seconds with no move and no open clue, and not while the clock is paused or the news is held.
 - An action can be unticked unless a later move depends on it. A drill that has ended can't be resumed.

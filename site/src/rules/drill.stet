@@ -86,6 +86,7 @@ pub fn Drill.time_of(self, event: Event) -> Seconds? {
 
 fn Drill.change_facts(edit self, states: [State]) {
   claim follows_from(old @facts, states, @facts)
+  claim every id in @done { @timers.has(id) == (old @timers).has(id) }
 
   for state in states {
     if @facts.holds(state) { continue }

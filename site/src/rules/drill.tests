@@ -132,22 +132,6 @@ test "a consequence that was averted happens if it's cued again, but then no mor
   expect drill.entries.filter(it => it.event == :happened(recovery)).map(it => Int(it.at)) == [50]
 }
 
-test "a consequence that's cued after its turn waits for the next second, or a move in this one" {
-  var script = flapping([(20, fine(payments))])
-  script.consequences.insert(0, Consequence {
-    id: recovery,
-    title: "Late",
-    timing: after(:change(fine(payments)), 0),
-  })
-
-  var drill = Drill(script)
-  drill.skip_to(20)
-  has_move = each(false, true)
-  if has_move { expect drill.hold_news(true) }
-  drill.skip_to(30)
-  expect drill.time_of(:happened(recovery)) == if has_move { 20 } else { 21 }
-}
-
 // Payments recover at 0:20, which at once lengthens the queue. That's listed first.
 fn chain() -> Script {
   var script = flapping([(20, fine(payments))])
@@ -187,6 +171,20 @@ test "holding the news just after a skip doesn't change the order of consequence
   if each(true, false) { expect drill.hold_news(true) }
   drill.skip_to(30)
   expect drill.time_of(:happened(recovery)) == 20 and drill.time_of(:happened(overflow)) == 21
+}
+
+test "a consequence that's cued at once goes ahead of those that are listed below it" {
+  var script = chain()
+  script.consequences.push(Consequence {
+    id: overflow,
+    title: "Overflow",
+    timing: after(:start, 20),
+    needs: [trouble(queue)],
+  })
+
+  var drill = Drill(script)
+  drill.skip_to(20)
+  expect drill.time_of(:happened(overflow)) == 20
 }
 
 test "a lull ends at a consequence that happens, but not at one that's averted" {

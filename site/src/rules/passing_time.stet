@@ -51,32 +51,49 @@ fn Drill.run_due(edit self) {
   if @has_due(@now) { @settle() }
 }
 
-// Each consequence gets one turn, in the script's order. One that's cued after its turn waits for
-// the next second, so no ring of consequences can keep a second from ending. Injects come last, so
-// that they're judged by the facts that those leave.
+// Of the consequences that are due, the earliest in the script goes next. Only one that happens can
+// cue another, and none happens twice, so this comes to an end. Injects come last, so that they're
+// judged by the facts that those leave.
 fn Drill.settle(edit self) {
   claim @now == old @now and identical(@responses, old @responses)
 
   // News is withdrawn only if it's untrue once the consequences have had their turns.
   claim withdraws_only_untrue_news(old self, self)
 
-  // No inject is left overdue, and none stays in the tray while it's untrue, unless it waits.
+  // Nothing is left overdue, and no inject stays in the tray while it's untrue, unless it waits.
+  claim @is_up_to_date()
   claim every inject in @script.injects { not @is_due(inject.id) }
   claim every inject in @tray { inject.waits or @facts.allow(inject.needs) }
 
-  for turn in 0..@script.consequences.size {
+  while @script.consequences.find_where(it => @is_due(it.id)) is some(turn) {
+    decreases (@still_to_happen(), @timers.size)
     invariant every i in old @entries.size..@entries.size {
       @entries[i].event is not :withdrawn(_, _)
     }
 
-    if @is_due(@script.consequences[turn].id) { @resolve(copy @script.consequences[turn]) }
+    @resolve(copy @script.consequences[turn])
   }
 
   @fill_tray()
   @review_tray()
 }
 
+spec fn Drill.may_happen(self, id: Id) -> Bool { not @done.has(id) or @timers.has(id) }
+
+spec fn Drill.still_to_happen(self) -> Int { @script.consequences.count(it => @may_happen(it.id)) }
+
 fn Drill.resolve(edit self, consequence: Consequence) {
+  claim every i in old @entries.size..@entries.size { @entries[i].event is not :withdrawn(_, _) }
+
+  // It uses up the consequence or at least its countdown, and brings back nothing that's used up.
+  claim every id: Id {
+    if @may_happen(id) { (old self).may_happen(id) }
+  }
+
+  claim if (old @timers).has(consequence.id) {
+    not @may_happen(consequence.id) or @timers.size < old @timers.size
+  }
+
   // It happens just if its needs hold. If it's averted, it changes nothing and can be cued again.
   claim if (old @facts).allow(consequence.needs) {
     @done.has(consequence.id) and follows_from(old @facts, consequence.sets, @facts)

@@ -135,7 +135,8 @@ fn PlainDrill.has_run_out(edit self, id: Id) -> Bool {
   @countdowns.get(id) == 0 and @countdowns.swap_remove(id) is not none
 }
 
-fn PlainDrill.run_round(edit self) {
+// Returns false if no consequence is due.
+fn PlainDrill.run_turn(edit self) -> Bool {
   for consequence in copy @script.consequences {
     if not @has_run_out(consequence.id) { continue }
     has_happened = @are_true(consequence.needs)
@@ -145,7 +146,15 @@ fn PlainDrill.run_round(edit self) {
       @stirred_at = @now
       @make_true(consequence.sets)
     }
+
+    return true
   }
+
+  false
+}
+
+fn PlainDrill.run_round(edit self) {
+  while @run_turn() {}
 
   for inject in copy @script.injects {
     if not @has_run_out(inject.id) { continue }
