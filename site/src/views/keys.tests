@@ -13,3 +13,43 @@ test "R doesn't record the next card if the one that she's reading is withdrawn"
   tab.press("r")
   expect on_offer(tab) == ["This morning's release"] and tab.count(css(".stopwatch")) == 0
 }
+
+// At 0:25 "Mine" is the top card. At 0:30 a consequence makes fact 1 trouble.
+fn start_reading(others: Str, mine: Str) -> BrowserTab {
+  tab = open_tab("/")
+  tab.store(
+    :unsent,
+    "script",
+    `{"title":"T","facts":[{"id":1,"name":"F","fine":"up","trouble":"down"}],`
+      + `"actions":[{"id":2,"title":"Break it","sets":[{"fact":1,"is_trouble":true}]}],`
+      + `"consequences":[{"id":3,"title":"C","timing":{"delay":30},`
+      + `"sets":[{"fact":1,"is_trouble":true}]}],`
+      + `"injects":[{"id":4,"title":"Mine","timing":{"delay":10},`
+      + mine
+      + `},`
+      + `{"id":5,"title":"Other","is_urgent":true,`
+      + others
+      + `}]}`,
+  )
+  tab.click("Start the drill")
+  wait(25s)
+  expect on_offer(tab)[0] == "Mine"
+  tab
+}
+
+const always = `"needs":[]`
+const until_trouble = `"needs":[{"fact":1,"is_trouble":false}]`
+const below = `"timing":{"delay":20}`
+const afterward = `"timing":{"delay":33}`
+const waiting_above = `"waits":true,"needs":[{"fact":1,"is_trouble":true}]`
+
+fn heard(tab: BrowserTab) -> List<Text> { tab.texts(css(".strand-news span")) }
+
+test "whatever happens while she reads a card, R records it if it's still on top, and no other" {
+  tab = start_reading(each(below, afterward, waiting_above), each(always, until_trouble))
+  if each<Str?>(none, "Break it", "Hold the news") is some(control) { tab.click(control) }
+  wait(10s)
+  is_on_top = on_offer(tab).first() == "Mine"
+  tab.press("r")
+  expect heard(tab) == if is_on_top { ["Mine"] } else { [] }
+}
