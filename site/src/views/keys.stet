@@ -1,5 +1,7 @@
 // Keys for a facilitator who'd rather keep her eyes on the table.
 import widgets/shortcuts { Command }
+import widgets/toasts
+import ../rules/script { Id }
 import ../state/session
 
 type Shortcut = read_out | skip | pause | hold | note | undo
@@ -13,7 +15,43 @@ const commands: List<Command<Shortcut>> = [
   Command { id: :undo, label: "Undo", keys: "mod+z" },
 ]
 
+// About the longest that it takes to read a card aloud.
+const reading_time = 15s
+
 var listener = shortcuts.Listener()
+
+live top_card = session.drill?.offered().first()?.id
+var last_top_card: Id? = none
+
+// A card that has just lost its place on top, and that she may still be reading.
+var displaced: Id? = none
+
+task watch_top_card {
+  restart on @top_card
+
+  before = replace(edit @last_top_card, @top_card) else return
+  was_dealt_with =
+    session.last_move is some(:read_out(id) | :postpone(id) | :drop(id)) and id == before
+  set_displaced(if was_dealt_with or session.drill is none { none } else { before })
+}
+
+action set_displaced(card: Id?) {
+  restart if running
+
+  @displaced = card
+  await sleep(reading_time)
+  @displaced = none
+}
+
+// The key names no card, so it mustn't start a response time for one that nobody has heard.
+fn read_top_card() {
+  top = @top_card else return
+  if @displaced.take() is some(other) and other != top {
+    toasts.show("The top card has just changed. If you've read the new one, press R again.")
+  } else {
+    session.play(:read_out(top))
+  }
+}
 
 pub fn press(key: KeyEvent) {
   // A key that's held down would otherwise go through the whole pile of cards.
@@ -21,7 +59,7 @@ pub fn press(key: KeyEvent) {
 
   shortcut = @listener.press(key, commands) else return
   match shortcut {
-    :read_out => if session.drill?.offered().first()?.id is some(id) { session.play(:read_out(id)) }
+    :read_out => read_top_card()
     :skip => session.skip()
     :pause => session.set_running(not session.is_running)
     :hold => session.play(:hold_news(session.drill?.is_holding == false))

@@ -53,3 +53,24 @@ test "whatever happens while she reads a card, R records it if it's still on top
   tab.press("r")
   expect heard(tab) == if is_on_top { ["Mine"] } else { [] }
 }
+
+test "R records a card that took another's place at a second press, or after 15 seconds" {
+  tab = start_reading(below, until_trouble)
+  if each(true, false) {
+    wait(19s)
+    tab.press("r")
+    expect heard(tab).is_empty() and tab.has_text(css(".toast"), "press R again")
+  } else {
+    wait(21s)
+  }
+
+  tab.press("r")
+  expect heard(tab) == ["Other"]
+}
+
+test "R records the next card at once when she has dealt with the one above" {
+  tab = start_reading(below, always)
+  tab.click("{each("I've read it out", "In a minute", "Drop")}: Mine")
+  tab.press("r")
+  expect heard(tab)[0] == "Other"
+}
