@@ -28,3 +28,30 @@ test "saving a form doesn't replace a new item that has been given the old one's
   tab.click("Save")
   expect tab.texts(css(".items h3"))[12..] == ["Theirs", "Mine"]
 }
+
+test "whatever two tabs save, the script keeps the work of both" {
+  (tab, other) = two_editors()
+  tab.click(each("Edit Shared", "Add action", "Setup"))
+  tab.type("Title", "Mine")
+
+  (their_form, their_field) =
+    each(("Edit Shared", "Title"), ("Add action", "Title"), ("Setup", "Briefing to read first"))
+  if their_form != "Edit Shared" and each(true, false) { other.click("Delete Shared") }
+  other.click(their_form)
+  other.type(their_field, "Theirs")
+  other.click("Save")
+
+  tab.click("Save")
+  expect saved_script(tab).contains(`"Mine"`) and saved_script(tab).contains(`"Theirs"`)
+}
+
+test "a tab that slept through another's save doesn't erase it" {
+  tab = open_tab("/script")
+  tab.click("Delete A reporter calls")
+  tab.click("Delete A happy ending")
+  tab.click("Undo")
+  theirs = saved_script(tab).replace("Friday, just before the sale", "Theirs")
+  tab.store(:unsent, "script", theirs, is_heard: false)
+  tab.click(each("Delete First complaint", "Undo", "Redo"))
+  expect saved_script(tab).contains(`"Theirs"`)
+}
