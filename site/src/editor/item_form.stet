@@ -1,4 +1,5 @@
 // The dialog that adds or changes one item.
+import widgets/toasts
 import ../rules/items { Item }
 import ../rules/revisions
 import ../rules/script { Action, Channel, Consequence, Fact, Inject, Purpose }
@@ -13,8 +14,8 @@ pub view ItemForm(original: Item, is_new: Bool, on.close) {
     edited = copy @item
     if workshop.revise(it => if is_new {
       revisions.add(edit it, edited)
-    } else {
-      revisions.update(edit it, edited)
+    } else if not revisions.update(edit it, original, edited) {
+      toasts.show("Another tab changed that meanwhile, so yours is added at the end.", duration: 0s)
     }) {
       on.close()
     }

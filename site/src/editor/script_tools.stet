@@ -5,7 +5,7 @@ import json
 import uploads
 import widgets/menus
 import widgets/toasts
-import ../rules/script { Capacity, Script }
+import ../rules/script { Script }
 import ../sample/friday
 import ../state/workshop
 import ./form_dialog { FormDialog, NeededText }
@@ -57,32 +57,31 @@ pub view ScriptTools() {
 }
 
 view SetupForm(on.close) {
-  var title = workshop.draft.title
-  var briefing = workshop.draft.briefing
-  var capacity: Capacity = workshop.draft.capacity
-  live revised = Script {
-    ..workshop.draft,
-    title: @title,
-    briefing: @briefing,
-    capacity: @capacity,
-  }
+  var original = workshop.draft
+  var edited = workshop.draft
 
+  // A field that she left alone may have been changed in another tab.
   fn save() {
-    edited = copy @revised
-    if workshop.revise(it => it = edited) { on.close() }
+    if workshop.revise(script => {
+      if @edited.title != @original.title { script.title = @edited.title }
+      if @edited.briefing != @original.briefing { script.briefing = @edited.briefing }
+      if @edited.capacity != @original.capacity { script.capacity = @edited.capacity }
+    }) {
+      on.close()
+    }
   }
 
   <FormDialog
     title="Set up the drill"
-    is_changed={@revised != workshop.draft}
+    is_changed={@edited != @original}
     on.save={save()}
     on.close={on.close()}
   >
-    <NeededText label="Title" example="Payments down on payday" text={edit @title}/>
-    <label>"Briefing to read first" <textarea value={edit @briefing}></textarea></label>
+    <NeededText label="Title" example="Payments down on payday" text={edit @edited.title}/>
+    <label>"Briefing to read first" <textarea value={edit @edited.briefing}></textarea></label>
     <label>
       "Unanswered clues that swamp the team"
-      <input required inputmode="numeric" value={edit @capacity}/>
+      <input required inputmode="numeric" value={edit @edited.capacity}/>
     </label>
   </FormDialog>
 }

@@ -26,13 +26,20 @@ pub fn add(edit script: Script, item: Item) {
   }
 }
 
-// If another tab has deleted the item meanwhile, this puts it back.
-pub fn update(edit script: Script, item: Item) {
+// Another tab may have changed or deleted the original meanwhile, and given its id to something
+// else. Then this adds the edited item beside whatever is there, and returns false.
+pub fn update(edit script: Script, original: Item, edited: Item) -> Bool {
+  if edited == original { return true }
+
   var all = items.all(script)
-  position = all.find_where(it => it.id() == item.id() and it.kind() == item.kind())
-    else return add(edit script, item)
-  all[position] = item
+  position = all.find(original) else {
+    add(edit script, edited)
+    return false
+  }
+
+  all[position] = edited
   items.set_all(edit script, all)
+  true
 }
 
 // A fact can't be in both of its states, so the one that was chosen last wins.

@@ -42,7 +42,8 @@ test "an item can be deleted just when no other mentions it" (seed: u32) {
 
 test "an edit to an item that another tab has deleted adds it again, even if its id was reused" {
   var script = copy outage
-  update(edit script, :inject(Inject { id: each(99, payments), title: "Back" }))
+  gone = Inject { id: each(99, payments), title: "Gone" }
+  expect not update(edit script, :inject(gone), :inject(Inject { ..gone, title: "Back" }))
   expect script.facts == outage.facts and references.flaw(script) is none
   expect script.injects.last()?.title == "Back"
 }

@@ -18,9 +18,15 @@ pub live is_unreadable = @saved.is_unreadable
 pub live can_undo = @history.can_undo()
 pub live can_redo = @history.can_redo()
 
+// A tab that the browser froze hasn't heard what the others saved, and would write over it.
+fn newest() -> Script {
+  @saved.read_again()
+  @draft
+}
+
 // Every change comes through here. Returns false, and says why, if it would break the script.
 pub fn revise(make_change: fn(edit Script)) -> ignorable Bool {
-  var revised = copy @draft
+  var revised = newest()
   make_change(edit revised)
   if references.flaw(revised) is some(flaw) {
     toasts.show(flaw, kind: :error)
@@ -43,11 +49,11 @@ pub fn remove(id: Id) {
 }
 
 pub fn go_back() {
-  var earlier = copy @draft
+  var earlier = newest()
   if @history.undo(edit earlier) { @saved.set(earlier) }
 }
 
 pub fn go_forward() {
-  var later = copy @draft
+  var later = newest()
   if @history.redo(edit later) { @saved.set(later) }
 }

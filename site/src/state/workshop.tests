@@ -55,3 +55,13 @@ test "a tab that slept through another's save doesn't erase it" {
   tab.click(each("Delete First complaint", "Undo", "Redo"))
   expect saved_script(tab).contains(`"Theirs"`)
 }
+
+test "changes that the browser can't save still add up, and can be undone" {
+  tab = open_tab("/script")
+  if each(true, false) { tab.click("Delete A reporter calls") }
+  tab.set_storage_full(true)
+  tab.click(role(:tab, "Actions"))
+  for title in ["One", "Two", "Three"] { add_action(tab, title) }
+  tab.click("Undo")
+  expect tab.texts(css(".items h3"))[12..] == ["One", "Two"]
+}
