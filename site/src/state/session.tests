@@ -139,3 +139,16 @@ test "a drill and its debrief warn just if a saved move can't be made at its sec
   tab.reload()
   expect tab.count(css(".alert")) == warnings
 }
+
+test "a yes to ending one drill doesn't end the next" {
+  tab = start_drill()
+  other = open_tab("/")
+  tab.click("End drill")
+  end_drill(other)
+  other.click("Drill")
+  wait(1s)
+  other.click("Start the drill")
+  tab.click("End and debrief")
+  wait(5s)
+  expect clock(other) == "0:05"
+}
