@@ -152,3 +152,30 @@ test "a yes to ending one drill doesn't end the next" {
   wait(5s)
   expect clock(other) == "0:05"
 }
+
+fn saved_runs(tab: BrowserTab) -> Runs { json.decode<Runs>(tab.stored(:unsent, "runs") else "") }
+
+test "a control in a tab that's out of date touches only the drill that it showed" {
+  tab = start_drill()
+  other = open_tab("/")
+  control = each("End and debrief", "Delete it", "Start the drill")
+  if control == "End and debrief" { tab.click("End drill") }
+  end_drill(other)
+  if control == "Delete it" {
+    tab.click("Debrief")
+    tab.click("Delete")
+  }
+
+  // The tab hears nothing of a second drill that has ended, or of a third that's under way.
+  var theirs = saved_runs(other)
+  script = Script { title: "Later" }
+  theirs.ended.push(Run(script, Clock.now() + 1s))
+  theirs.ended[1].stop(Clock.now() + 2s)
+  theirs.current = Run(script, Clock.now() + 3s)
+  wait(4s)
+  tab.store(:unsent, "runs", json.encode(theirs), is_heard: false)
+
+  tab.click(control)
+  if control == "Delete it" { _ = theirs.ended.remove(0) }
+  expect saved_runs(tab) == theirs
+}
