@@ -17,7 +17,7 @@ import ./views/console { DrillConsole }
 claim before session.play(move) { move is not :skip(_) }
 
 // Neither of these can be undone.
-claim before session.finish() { dialog.confirm returned true }
+claim before session.finish(_) { dialog.confirm returned true }
 claim before session.forget(_) { dialog.confirm returned true }
 
 task warn_of_damage {

@@ -29,6 +29,7 @@ pub var skips_lulls = false
 
 live time = @runs.value.current?.time(@wall) else 0
 pub live drill: Drill? = @runs.value.current?.drill_at(@time)
+pub live current_start = @runs.value.current?.started_at
 pub live is_running = @runs.value.current?.watch is some(:running(_))
 pub live end_of_lull = @drill?.end_of_lull()
 pub live last_move = @runs.value.current?.steps.last()?.move
@@ -87,9 +88,11 @@ pub fn start(script: Script) {
   @runs.change(it => if it.current is none { it.current = fresh })
 }
 
-pub fn finish() {
+// Another tab may have ended that drill already, and started the next.
+pub fn finish(started_at: Moment) {
   now = read_clock()
   @runs.change(it => {
+    if it.current?.started_at != started_at { return }
     var current = it.current.take() else return
     current.stop(now)
     it.ended.push(current)

@@ -10,9 +10,10 @@ import ../state/session
 action end_drill() {
   skip if running
 
+  started_at = session.current_start else return
   detail = "It can't be resumed afterward."
   if await dialog.confirm("End the drill?", detail: detail, accept: "End and debrief") {
-    session.finish()
+    session.finish(started_at)
     router.push("/debrief")
   }
 }
