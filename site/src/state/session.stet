@@ -22,6 +22,9 @@ live runs = storage.slot("runs", Runs {}, area: :unsent, on.outside_change: read
 // overwrite a move from another tab.
 live last_seen = storage.slot<Moment?>("last-seen", none, shows_notice: false)
 
+// A note that has been typed but not yet added.
+live saved_jotting = storage.slot("jotting", "", shows_notice: false)
+
 // The device's time, as of the latest tick or move.
 var wall = Clock.now()
 
@@ -33,6 +36,7 @@ pub live current_start = @runs.value.current?.started_at
 pub live is_running = @runs.value.current?.watch is some(:running(_))
 pub live end_of_lull = @drill?.end_of_lull()
 pub live last_move = @runs.value.current?.steps.last()?.move
+pub live jotting = @saved_jotting.value
 pub live is_unreadable = @runs.is_unreadable
 pub live is_intact = @runs.value.current?.is_intact() else true
 pub live ended = @runs.value.ended
@@ -91,12 +95,24 @@ pub fn start(script: Script) {
 // Another tab may have ended that drill already, and started the next.
 pub fn finish(started_at: Moment) {
   now = read_clock()
-  @runs.change(it => {
-    if it.current?.started_at != started_at { return }
-    var current = it.current.take() else return
+  last_note = Move.note(@jotting)
+  has_ended = @runs.change(it => {
+    if it.current?.started_at != started_at { return false }
+    var current = it.current.take() else return false
+    _ = current.play(last_note, now)
     current.stop(now)
     it.ended.push(current)
+    true
   })
+
+  if has_ended { jot("") }
+}
+
+pub fn jot(text: Str) { @saved_jotting.set(text) }
+
+pub fn add_note() {
+  play(:note(@jotting))
+  jot("")
 }
 
 pub fn forget(started_at: Moment) {
@@ -110,12 +126,16 @@ pub fn skip() { _ = change((current, now) => current.skip_lull(now)) }
 pub fn set_skips_lulls(is_on: Bool) { @skips_lulls = is_on }
 
 pub fn undo() {
+  @runs.read_again()
   move = copy (@last_move else return)
   script = @drill?.script else return
   toasts.show("Undid {move_text(script, move)}.")
 
   // Otherwise the page would at once make the same skip again.
   if move is :skip(_) { @skips_lulls = false }
+
+  // She may only be undoing it to get at an earlier move.
+  if move is :note(text) { jot("{text.trim()} {@jotting}".trim()) }
   _ = change((current, now) => current.undo(now))
 }
 

@@ -11,7 +11,8 @@ action end_drill() {
   skip if running
 
   started_at = session.current_start else return
-  detail = "It can't be resumed afterward."
+  var detail = "It can't be resumed afterward."
+  if not session.jotting.is_blank() { detail += " The note that you're writing will be added." }
   if await dialog.confirm("End the drill?", detail: detail, accept: "End and debrief") {
     session.finish(started_at)
     router.push("/debrief")

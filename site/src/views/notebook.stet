@@ -7,26 +7,21 @@ import ./story_list { StoryList }
 const most_lines = 6
 
 pub view Notebook(drill: Drill) {
-  var note = ""
   live newest_first = story.tell(drill).reversed()
-
-  fn add_note() {
-    session.play(:note(@note))
-    @note = ""
-  }
 
   <section class="notebook">
     <h2 class="eyebrow">"Just now"</h2>
-    <form on.submit={add_note()}>
+    <form on.submit={session.add_note()}>
       <div class="input">
         <input
           id="note"
           aria-label="Note for the debrief"
           placeholder="Jot a note for the debrief"
           autocomplete="off"
-          value={edit @note}
+          value={session.jotting}
+          on.input={session.jot(value)}
         />
-        <button class="small ghost" disabled={@note.is_blank()}>"Add note"</button>
+        <button class="small ghost" disabled={session.jotting.is_blank()}>"Add note"</button>
       </div>
     </form>
     <StoryList lines={@newest_first[..min(most_lines, @newest_first.size)]}/>
