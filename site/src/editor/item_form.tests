@@ -82,3 +82,20 @@ test "a half filled form asks before it's thrown away" {
   tab.click("Discard")
   expect tab.count(css("dialog")) == 0 and tab.is_disabled("Undo")
 }
+
+test "Back and a reload ask first, just while a form has changes" {
+  tab = open_tab("/")
+  tab.click("Script")
+  tab.click(each("Add inject", "Edit First complaint", "Setup"))
+  is_changed = each(true, false)
+  if is_changed { tab.type("Title", "Half done") }
+
+  if each(true, false) {
+    tab.back()
+    expect if is_changed { tab.value("Title") == "Half done" } else { tab.address() == "/" }
+  } else {
+    tab.reload()
+  }
+
+  expect tab.browser_messages().size == Int(is_changed)
+}
