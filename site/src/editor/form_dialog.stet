@@ -1,7 +1,14 @@
+import router
 import widgets/dialog
 
 // A form that asks before it throws away changes.
 pub view FormDialog(title: Str, is_changed: Bool, children: view(), on.save, on.close) {
+  task guard_changes {
+    run while is_changed
+
+    await router.ask_before_leaving("Leave without saving your changes?")
+  }
+
   action cancel() {
     skip if running
 
