@@ -50,3 +50,13 @@ test "even a blank script can be run and debriefed" {
   end_drill(tab)
   expect tab.is_visible("No inject came due.")
 }
+
+test "starting over asks before it replaces her own script" {
+  tab = open_tab("/script")
+  tab.click("Delete First complaint")
+  mine = tab.stored(:unsent, "script")
+  tab.click("Start over")
+  tab.click("From a blank script")
+  tab.reload()
+  expect tab.stored(:unsent, "script") == mine
+}
