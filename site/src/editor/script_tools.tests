@@ -60,3 +60,43 @@ test "starting over asks before it replaces her own script" {
   tab.reload()
   expect tab.stored(:unsent, "script") == mine
 }
+
+test "however she made a script her own, nothing replaces it without a yes" {
+  tab = open_tab("/script")
+  match each(0..3) {
+    0 => tab.click("Delete First complaint")
+    1 => choose_file(tab, `{"title":"Mine"}`.bytes)
+    else => {
+      tab.click("Start over")
+      tab.click("From a blank script")
+      tab.click("Setup")
+      tab.type("Briefing to read first", "Mine")
+      tab.click("Save")
+    }
+  }
+
+  tab.reload()
+  mine = tab.stored(:unsent, "script")
+  (choice, title) = each(
+    (some("From a blank script"), "Untitled drill"),
+    (some("From the sample"), "Friday, just before the sale"),
+    (none, "Theirs"),
+  )
+  if choice is some(item) {
+    tab.click("Start over")
+    tab.click(item)
+  } else {
+    choose_file(tab, `{"title":"Theirs"}`.bytes)
+  }
+
+  expect tab.stored(:unsent, "script") == mine
+  if each(true, false) {
+    tab.click("Replace it")
+    expect tab.texts(css("h1")) == [title] and tab.stored(:unsent, "script") != mine
+    tab.click("Undo")
+  } else {
+    tab.click("Keep it")
+  }
+
+  expect tab.stored(:unsent, "script") == mine
+}
