@@ -15,7 +15,7 @@ A host has to serve index.html for /script, /debrief and /room too.
 
 - **Drill.** Read the briefing to the table and start the clock. Read each card aloud and press *I've read it out*. Tick off the team's actions, which change the facts. *Skip ahead* passes a dull stretch, and *Skip lulls for me* does so by itself.
 - **Debrief.** Ending a drill gives a chart, each clue's response time and the whole story with your notes, to print or to take away as Markdown.
-- **Script.** Write your own facts, actions, injects and *consequences*, which are what the pretend system does by itself. A script can be downloaded, and opened in another browser.
+- **Script.** Write your own facts, actions, injects and *consequences*, which are what the pretend system does by itself. A script can be downloaded, and opened in another browser. A browser keeps one script, and asks before it replaces yours.
 - **Room screen.** This is a second tab of the same browser, for a projector. It shows the clock and only the news that has been read out.
 
 ## The rules, and what's proved

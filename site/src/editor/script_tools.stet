@@ -3,6 +3,7 @@ import browser
 import icons { Icon }
 import json
 import uploads
+import widgets/dialog
 import widgets/menus
 import widgets/toasts
 import ../rules/script { Script }
@@ -10,7 +11,25 @@ import ../sample/friday
 import ../state/workshop
 import ./form_dialog { FormDialog, NeededText }
 
-fn replace_script(replacement: Script) {
+const blank = Script { title: "Untitled drill" }
+
+action replace_script(replacement: Script) {
+  queue if running
+
+  // Undo doesn't outlast a reload, so this may be the end of her only copy.
+  current = workshop.newest()
+  is_at_stake = current != blank and current != friday.sample and current != replacement
+  if is_at_stake
+      and not await dialog.confirm(
+        "Replace “{current.title}”?",
+        detail: "This browser keeps only one script. To keep this one too, download it first.",
+        accept: "Replace it",
+        decline: "Keep it",
+        is_destructive: true,
+      ) {
+    return
+  }
+
   if workshop.revise(it => it = replacement) {
     toasts.show("Opened “{replacement.title}”. Undo brings back what you had.")
   }
@@ -48,9 +67,7 @@ pub view ScriptTools() {
   <button on.click={download()}><Icon name={icons.download}/>"Download"</button>
   <menus.Menu>
     view label() { "Start over" <Icon name={icons.chevron_down}/> }
-    <menus.MenuItem on.click={replace_script(Script { title: "Untitled drill" })}>
-      "From a blank script"
-    </menus.MenuItem>
+    <menus.MenuItem on.click={replace_script(blank)}>"From a blank script"</menus.MenuItem>
     <menus.MenuItem on.click={replace_script(friday.sample)}>"From the sample"</menus.MenuItem>
   </menus.Menu>
   if @is_editing { <SetupForm on.close={@is_editing = false}/> }

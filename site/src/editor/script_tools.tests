@@ -5,6 +5,7 @@ with test_tabs
 
 fn choose_file(tab: BrowserTab, bytes: [u8]) {
   tab.add_file("drill.json", "application/json", bytes)
+  tab.click("Open")
   tab.type(css("input[type=file]"), "drill.json")
 }
 

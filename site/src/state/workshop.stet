@@ -19,7 +19,7 @@ pub live can_undo = @history.can_undo()
 pub live can_redo = @history.can_redo()
 
 // A tab that the browser froze hasn't heard what the others saved, and would write over it.
-fn newest() -> Script {
+pub fn newest() -> Script {
   @saved.read_again()
   @draft
 }
