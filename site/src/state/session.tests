@@ -179,3 +179,15 @@ test "a control in a tab that's out of date touches only the drill that it showe
   if control == "Delete it" { _ = theirs.ended.remove(0) }
   expect saved_runs(tab) == theirs
 }
+
+test "the page doesn't skip the moment that she undoes a tick" {
+  tab = start_drill()
+  tab.click("Drop: The pager goes off")
+  tab.click("Skip lulls for me")
+  wait(15s)
+  tab.click("Call Paylane")
+  wait(10s)
+  tab.click("Undo")
+  wait(1s)
+  expect clock(tab) == "0:26"
+}
