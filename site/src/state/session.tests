@@ -191,3 +191,26 @@ test "the page doesn't skip the moment that she undoes a tick" {
   wait(1s)
   expect clock(tab) == "0:26"
 }
+
+test "whatever she last did to the drill, 20 quiet seconds pass before the page skips" {
+  tab = start_drill()
+  tab.click("Drop: The pager goes off")
+  tab.click("Skip lulls for me")
+  wait(15s)
+  tab.click("Declare an incident")
+  wait(10s)
+  controls: List<Text> = each(
+    ["Undo"],
+    ["Declare an incident"],
+    ["Brief the support team"],
+    ["Pause", "Resume"],
+    ["Hold the news", "Hold the news"],
+  )
+  working_tab = if each(true, false) { tab } else { open_tab("/") }
+  for control in controls { working_tab.click(control) }
+
+  wait(19s)
+  expect clock(tab) == "0:44"
+  wait(1s)
+  expect clock(tab) == "1:15"
+}
