@@ -41,7 +41,7 @@ The claims are in site/src/rules, beside the code that they're about, and run_ru
 - Each action, inject and consequence happens at most once. A consequence whose conditions fail doesn't happen, unless it's cued again. Of the consequences that are due, the earliest in the script goes next, even if it has only just been cued. Injects come last in a second.
 - Response times are on the drill's clock. Skipped time counts, and the debrief says how much there was. Paused time doesn't, so reading a clue restarts a paused clock. A clue that the team had already dealt with has no response time.
 - The R key records the top card as read. If another card lost that place in the last 15 seconds, and you hadn't dealt with it, R asks for a second press.
-- You can't skip while a card is on offer. A skip stops at true news even if that's held back. The page skips by itself only if you ask it to, after 20 seconds with no move and no open clue, and not while the clock is paused or the news is held.
+- You can't skip while a card is on offer. A skip stops at true news even if that's held back. The page skips by itself only if you ask it to, once no clue is open and 20 seconds have passed with no move, undo, untick or pause, and not while the clock is paused or the news is held.
 - An action can be unticked unless a later move depends on it. A drill that has ended can't be resumed.
 - A note that you're still writing is kept through a reload, and is added when the drill ends. Undoing a note puts it back in the field.
 - The clock runs on through a reload. If the page is closed or asleep for over 15 minutes, it's paused where it was left. If the device's clock is set back, the drill's carries on, and loses at most the few seconds since the page last noted the time. It stops at 24 hours.

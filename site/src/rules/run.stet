@@ -23,7 +23,7 @@ pub type Run {
   pub readonly started_at: Moment,
   pub readonly steps: List<Step> = [],
   pub readonly watch: Watch,
-  // What the stopwatch showed when it was last started or stopped.
+  // What the stopwatch showed when the run was last changed.
   banked: Milliseconds = 0,
 }
   // No move is ever left that the replay would ignore, or make at another second.
@@ -139,22 +139,30 @@ pub fn Run.undo(edit self, now: Moment) {
 
   if @watch is :stopped { return }
   step = @steps.pop() else return
-  if step.move is :skip(to) { @set_elapsed(@elapsed(now) - (to - step.at) * 1000, now) }
+  skipped = if step.move is :skip(to) { to - step.at } else { 0 }
+  @set_elapsed(@elapsed(now) - skipped * 1000, now)
 }
 
 // Takes back an action that was ticked by mistake, however long ago. Returns false if a later move
 // depends on it, since news that was read out on the strength of it can't be unsaid.
-pub fn Run.untick(edit self, action: Id) -> Bool {
+pub fn Run.untick(edit self, action: Id, now: Moment) -> Bool {
   claim if not result { identical(self, old self) }
 
-  // The other moves keep their seconds, and the clock is left alone.
+  // The other moves keep their seconds, and the clock loses no time.
   spec kept = (old @steps).filter(it => it.move != :act(action))
-  claim if result { identical(self, Run { ..old self, steps: kept }) }
+  claim if result {
+    @steps == kept
+      and identical(@script, old @script)
+      and @time(now) == (old self).time(now)
+      and @watch == if old @watch is :paused { :paused } else { :running(now) }
+  }
+
   claim if @watch is not :stopped and replayed(@script, kept) is not none { result }
 
   others = @steps.filter(step => step.move != :act(action))
   if @watch is :stopped or not can_replay(@script, others) { return false }
   @steps = others
+  @set_elapsed(@elapsed(now), now)
   true
 }
 
@@ -176,11 +184,8 @@ fn can_replay(script: Script, steps: [Step]) -> Bool {
   true
 }
 
-// The drill's time when the latest move was over.
-pub fn Run.last_active(self) -> Seconds {
-  step = @steps.last() else return 0
-  if step.move is :skip(to) { to } else { step.at }
-}
+// The drill's time when a move was last made or taken back, or the clock was last stopped or set.
+pub fn Run.last_active(self) -> Seconds { @banked / 1000 }
 
 // When the page was left, if its clock has been running unwatched for too long since.
 pub fn Run.abandoned_at(self, last_seen: Moment, now: Moment) -> Moment? {

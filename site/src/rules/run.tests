@@ -59,7 +59,7 @@ test "an action can't be unticked once the run has stopped" {
   var run = Run(outage, wall(0))
   expect run.play(:act(roll_back), wall(20))
   run.stop(wall(30))
-  expect not run.untick(roll_back) and run.steps.size == 1
+  expect not run.untick(roll_back, wall(31)) and run.steps.size == 1
 }
 
 test "an absence pauses the clock only if it's over 15 minutes" {

@@ -161,7 +161,7 @@ fn expect_same_sitting(edit rng: random.Rng) {
         run.undo(wall)
         sitting.undo()
       }
-      :untick(action) => expect run.untick(action) == sitting.untick(action)
+      :untick(action) => expect run.untick(action, wall) == sitting.untick(action)
       :pause => {
         run.pause(wall)
         sitting.is_paused = true

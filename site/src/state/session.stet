@@ -140,7 +140,7 @@ pub fn undo() {
 }
 
 pub fn untick(action: Id) {
-  if change((current, _) => current.untick(action)) == false {
+  if change((current, now) => current.untick(action, now)) == false {
     toasts.show("That action led to news that you've since used. Undo that first.")
   }
 }
