@@ -47,3 +47,17 @@ test "a clue that the team had already dealt with isn't drawn as unanswered" {
   expect mark(tab, "Read out at 0:00") == "left: 0%; width: 0%;"
   expect tab.count(css(".track > [aria-label^='Never answered']")) == 0
 }
+
+test "the forecast can be read with only a keyboard" {
+  tab = open_tab("/")
+  tab.press_in(css("summary"), "enter")
+  expect tab.texts(css(".strand-news")).size == tab.count(css(".pin"))
+  expect tab.texts(css(".story time"))[3..8] == ["4:00", "5:00", "5:00", "5:30", "6:30"]
+  expect tab.texts(css(".story span"))[3..8] == [
+    "Called out in public",
+    "Retries charge people twice",
+    "Double charges: owed back",
+    "Charged twice",
+    "The sale is coming",
+  ]
+}
