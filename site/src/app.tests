@@ -291,3 +291,15 @@ test "a skip stops at news even if that's held back" {
   tab.click("Skip ahead")
   expect clock(tab) == "1:15" and tab.is_visible("Held while the team is swamped")
 }
+
+// A chart's marks are left out, since each chart has a list that says the same.
+test "every tooltip belongs to something that takes the focus" {
+  tab = start_drill()
+  read_out(tab, "The pager goes off")
+  address = each("/", "/script", "/debrief")
+  if each(true, false) { end_drill(tab) }
+  tab.visit(address)
+  expect tab.count(css("[data-tip]")) > 0
+  expect tab.count(css("[data-tip]:not(a):not(button):not(input)"))
+    == tab.count(css(".chart [data-tip]"))
+}
