@@ -64,10 +64,11 @@ view Lull(drill: Drill) {
         <button class.primary={drill.is_team_idle()} on.click={session.skip()}>
           <Icon name={icons.fast_forward}/>"Skip to {clock_text(end)}"
         </button>
-        <label data-tip="After {session.patience} quiet seconds with no clue open">
+        <label>
           <input
             type="checkbox"
             role="switch"
+            data-tip="After {session.patience} quiet seconds with no clue open"
             checked={session.skips_lulls}
             on.change={session.set_skips_lulls(checked)}
           />

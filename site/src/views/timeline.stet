@@ -6,6 +6,8 @@ import ../rules/script { Script }
 import ./parts { ChannelIcon }
 import ../rules/lanes { Lane, Shape }
 import ../rules/seconds { clock_text }
+import ../rules/story
+import ./story_list { StoryList }
 
 fn percent(seconds: Int, end: Int) -> F64 { F64(seconds) * 100.0 / F64(max(end, 1)) }
 
@@ -47,6 +49,10 @@ pub view Forecast(script: Script) {
     </div>
     <Lanes title="The system" rows={lanes.of_facts(@drill)} end={@drill.now}/>
   </Chart>
+  <details>
+    <summary>"The same, minute by minute"</summary>
+    <StoryList lines={story.tell(@drill).filter(it => it.strand != :backstage)}/>
+  </details>
 }
 
 view Chart(drill: Drill, children: view()) {
