@@ -68,6 +68,16 @@ pub fn Drill.act(edit self, id: Id) -> Bool {
   claim result == (not old @done.has(id) and old @script.actions.any(it => it.id == id))
   claim if not result { identical(self, old self) }
 
+  // It stops the stopwatch of just the unanswered clues that name it.
+  claim every i, before in old @responses.readings {
+    @responses.readings[i].outcome
+      == if result and before.is_unanswered() and before.answers.has(id) {
+        :answered(@now, id)
+      } else {
+        before.outcome
+      }
+  }
+
   action = @script.actions.first_where(it => it.id == id) else return false
   if @done.has(id) { return false }
   @done.add(id)

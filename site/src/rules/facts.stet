@@ -4,6 +4,10 @@ import ./script { Fact, Id, State, fine, trouble }
 pub type Facts { pub readonly in_trouble: Set<Id> }
 
 pub fn Facts.new(facts: [Fact]) -> Facts {
+  claim every id: Id {
+    result.in_trouble.has(id) == any it in facts { it.id == id and it.starts_in_trouble }
+  }
+
   Facts { in_trouble: Set.of(facts.filter(it => it.starts_in_trouble).map(it => it.id)) }
 }
 

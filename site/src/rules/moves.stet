@@ -16,6 +16,14 @@ pub type Move =
 pub fn Drill.play(edit self, move: Move) -> Bool {
   claim if not result { identical(self, old self) }
 
+  // A card on offer can always be read, an action taken once, and the clock sent forward.
+  claim match move {
+    :read_out(id) => result == any it in (old self).offered() { it.id == id }
+    :act(id) => result == (not old @done.has(id) and old @script.actions.any(it => it.id == id))
+    :skip(to) => result == (to > old @now)
+    else => true
+  }
+
   // Only a skip moves the clock.
   claim if result {
     @now == if move is :skip(to) { to } else { old @now }

@@ -61,6 +61,7 @@ pub fn Drill.read_out(edit self, id: Id) -> Bool {
     @responses.readings.last() is some(reading)
       and reading.inject == id
       and reading.at == old @now
+      and @script.injects.any(it => it.id == id and it.answers == reading.answers)
       and @responses.readings == old @responses.readings + [reading]
   }
 

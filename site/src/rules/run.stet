@@ -217,6 +217,8 @@ pub fn Run.resume(edit self, now: Moment) {
 }
 
 pub fn Run.stop(edit self, now: Moment) {
+  claim @watch is :stopped and @banked / 1000 == (old self).time(now)
+
   @pause(now)
   @watch = :stopped
 }

@@ -151,6 +151,7 @@ test "a yes to ending one drill doesn't end the next" {
   tab.click("End and debrief")
   wait(5s)
   expect clock(other) == "0:05"
+  expect saved_runs(tab).ended.map(it => it.watch) == [:stopped]
 }
 
 fn saved_runs(tab: BrowserTab) -> Runs { json.decode<Runs>(tab.stored(:unsent, "runs") else "") }
