@@ -11,6 +11,17 @@ It's written in Stet, whose pages are experimental. It has been tried only in Ch
 
 A host has to serve index.html for /script, /debrief and /room too.
 
+## Questions for the owner
+
+The brief doesn't settle these, and each can put a wrong figure in a debrief.
+
+1. **Should a card that's withdrawn while it's being read aloud still be recordable?** Today it counts as never heard, and the team's answer isn't timed. A few seconds' grace would time it, but would put untrue news on record.
+2. **Should a time be correctable?** A reading is dated by its press. If you tick the team's answer first, the clue is "already dealt with" and has no response time. A way to backdate would mend that, at the cost of times that are typed in.
+3. **Should a short gap in the device's clock count?** A sleep of up to 15 minutes does, and so does a clock that's set forward by that much, since the page can't tell them apart. So an 11-second response can read 10:11. The page could ask instead.
+4. **Should the median count skipped time, and leave out paused time?** It does both today. Only a clue's own row says how much was skipped, and nothing says how much was paused.
+5. **Should an untick be refused if a later skip relied on it?** Today the skip stays. News that the wrong tick had withdrawn then shows as due, but unread, all through the skip.
+6. **Should a debrief be frozen when its drill ends?** Today it's replayed from the moves, so a version with other rules can change an old one. The page warns only if a move no longer fits.
+
 ## Using it
 
 - **Drill.** Read the briefing to the table and start the clock. Read each card aloud and press *I've read it out*. Tick off the team's actions, which change the facts. *Skip ahead* passes a dull stretch, and *Skip lulls for me* does so by itself.
@@ -24,13 +35,13 @@ A host has to serve index.html for /script, /debrief and /room too.
 
 **Skipping ahead processes consequences in the same order as waiting would.** It's proved, for any script and from any point, that *Skip ahead* leaves exactly the drill that logging the skip and then visiting every second would, down to the order and times in its log. It stops at the first second in which a consequence happens or there's true news, and does nothing while a card is on offer.
 
-Skipping and waiting share the code that runs a single second, so those proofs can't see a mistake there. These parts of it are proved by themselves: a cue starts just its own countdowns and restarts none, a consequence changes the facts that it lists just if its conditions hold, one that's averted isn't used up, and an inject comes due just when its countdown has run out. How they're put together is only tested: the order of consequences within a second, the facts at the start, and which facts and cues follow from each move.
+Skipping and waiting share the code that runs a single second, so those proofs can't see a mistake there. These parts of it are proved by themselves: the facts start as the script says, a cue starts just its own countdowns and restarts none, a consequence changes the facts that it lists just if its conditions hold, one that's averted isn't used up, and an inject comes due just when its countdown has run out. No second or move leaves a consequence overdue, and holding the news changes no fact. How they're put together is only tested: the order of consequences within a second, and which facts and cues follow from each move.
 
-**Response time is counted from when a clue was actually read out.** It's proved that a move is saved under the second that the clock shows, and that every response time runs from a saved reading to a saved action, or to a press of *Answered*. It's never negative. An action answers just the unanswered clues that name it. No later move changes a reading's time, or a response time once it's taken, short of undoing or unticking. A reading starts the clock, which then keeps pace with the device's. The debrief's sums are only tested.
+**Response time is counted from when a clue was actually read out.** It's proved that a move is saved under the second that the clock shows, and that every response time runs from a saved reading to a saved action, or to a press of *Answered*. It's never negative. Until the drill ends, a card on offer can be recorded as read. An action answers just the unanswered clues that name it. No later move changes a reading's time, or a response time once it's taken, short of undoing or unticking. A reading starts the clock, which then keeps pace with the device's. The debrief's sums are only tested.
 
-**Undoing, unticking, pausing and the device's clock can't break those rules.** A run is saved as its moves. It's proved that, whatever is done to it and whatever the device's clock says, each of them can be made again at its own second, and the drill's clock is behind none. Undo takes back just the latest move and any time that it skipped. A run that has stopped never changes, and until then an untick is refused just if the other moves couldn't be made without that action. It's also proved, by Stet's experimental model of a page, that no control passes the run a skip of its own making, and that a drill is ended or deleted only after a yes.
+**Undoing, unticking, pausing and the device's clock can't break those rules.** A run is saved as its moves. It's proved that, whatever is done to it and whatever the device's clock says, each of them can be made again at its own second, and the drill's clock is behind none. Undo takes back just the latest move and any time that it skipped. A run that has stopped never changes, and until then an untick is refused just if the other moves couldn't be made without that action. It's also proved, by Stet's experimental model of a page, that no control passes the run a skip of its own making, and that the page ends or deletes a drill only after a yes. That it's the drill which was asked about is only tested.
 
-**Where the proofs stop.** They cover a run that the page made. One that was edited in storage, or saved by a version with other rules, isn't checked as it's loaded, and a move in it that no longer applies is ignored. Noticing an absence or a clock that was set back, automatic skipping, saving, sharing between tabs, the editor and all that's drawn are only tested. That a script has no repeated or missing id is checked on every change to it, and isn't proved.
+**Where the proofs stop.** They cover a run that the page made. In one that was edited in storage, or saved by a version with other rules, a move that no longer applies is ignored, and the drill and its debrief show a warning. The Markdown doesn't. Which card the R key records, noticing an absence or a clock that was set back, automatic skipping, saving, sharing between tabs, the editor and all that's drawn are only tested. That a script has no repeated or missing id is checked on every change to it, and isn't proved.
 
 The claims are in site/src/rules, beside the code that they're about, and run_rules.stet has the three rules for a whole run. Page tests read the figures back. In sittings.tests, random scripts are played with pauses, undoing, unticking, reloads and a clock that jumps back, and compared after every step with plain_drill.tests, a slow drill that shares only types with the real one. A page test can't move the page's clock, so those of a sleep or a jump move the saved times instead.
 
