@@ -16,6 +16,8 @@ pub proof fn only_true_news_was_read(run: Run, position: Int, id: Id) {
     drill = skipped_to(before, step.at)
     prove played(drill, :read_out(id)) is not none
     prove identical(drill.script, run.script)
+
+    // It could be read, so it was on offer, and all that's on offer is true.
     prove any inject in drill.offered() { inject.id == id }
   }
 }
