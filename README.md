@@ -11,16 +11,15 @@ It's written in Stet, whose pages are experimental. It has been tried only in Ch
 
 A host has to serve index.html for /script, /debrief and /room too.
 
-## Questions for the owner
+## Limits
 
-The brief doesn't settle these, and each can put a wrong figure in a debrief.
+Each of these can put a wrong figure in a debrief, and the owner has chosen to keep it.
 
-1. **Should a card that's withdrawn while it's being read aloud still be recordable?** Today it counts as never heard, and the team's answer isn't timed. A few seconds' grace would time it, but would put untrue news on record.
-2. **Should a time be correctable?** A reading is dated by its press. If you tick the team's answer first, the clue is "already dealt with" and has no response time. A way to backdate would mend that, at the cost of times that are typed in.
-3. **Should a short gap in the device's clock count?** A sleep of up to 15 minutes does, and so does a clock that's set forward by that much, since the page can't tell them apart. So an 11-second response can read 10:11. The page could ask instead.
-4. **Should the median count skipped time, and leave out paused time?** It does both today. Only a clue's own row says how much was skipped, and nothing says how much was paused.
-5. **Should an untick be refused if a later skip relied on it?** Today the skip stays. News that the wrong tick had withdrawn then shows as due, but unread, all through the skip.
-6. **Should a debrief be frozen when its drill ends?** Today it's replayed from the moves, so a version with other rules can change an old one. The page warns only if a move no longer fits.
+1. **A card that's withdrawn while it's being read aloud can't be recorded.** It counts as never heard, and the team's answer isn't timed.
+2. **A time can't be corrected.** A reading is dated by its press. If you tick the team's answer first, the clue is "Already dealt with" and has no response time.
+3. **A gap of up to 15 minutes in the device's clock counts,** whether it slept or was set forward, since the page can't tell them apart. So an 11-second response can read 10:11.
+4. **The median counts skipped time, and leaves out paused time.** Only a clue's own row says how much was skipped, and nothing says how much was paused.
+5. **An untick isn't refused because a later skip relied on it.** The skip stays. News that the wrong tick had withdrawn then shows as due, but unread, all through the skip.
 
 ## Using it
 
@@ -28,6 +27,16 @@ The brief doesn't settle these, and each can put a wrong figure in a debrief.
 - **Debrief.** Ending a drill gives a chart, each clue's response time and the whole story with your notes, to print or to take away as Markdown.
 - **Script.** Write your own facts, actions, injects and *consequences*, which are what the pretend system does by itself. A script can be downloaded, and opened in another browser. A browser keeps one script, and asks before it replaces yours.
 - **Room screen.** This is a second tab of the same browser, for a projector. It shows the clock and only the news that has been read out.
+
+## Things that happen more than once
+
+Every action, inject and consequence has *Times at most*, from 1 to 9, which starts at 1. An inject may also have *Comes back after*, a delay of at least 0:01.
+
+- **Actions.** A taken action with times left offers *Again*. Each taking sets its facts, gives its cue and answers every unanswered clue that names it, and can be unticked by itself.
+- **Consequences.** Only happening uses a time. One with times left can be cued again, except during its countdown.
+- **Injects.** Coming due uses a time, whatever then becomes of the card, and returning from *In a minute* uses none. A cue is ignored while the inject is counting down, on offer, held back, waiting or put off. Reading it starts *Comes back after*, and dropping or withdrawing it doesn't. From its second time, its title is numbered, as in "Green again (2)".
+- **Clues.** Each reading is a clue of its own. It's "Already dealt with" just if, when it's read, one of its answers is used up, or was taken after that card was cued without answering an earlier reading of the same inject.
+- **What was saved before there were repeats** opens with every limit at 1, and plays and debriefs as it did. A debrief is replayed from its moves, and **no new version may change one.**
 
 ## The rules, and what's proved
 
@@ -49,7 +58,7 @@ The claims are in site/src/rules, beside the code that they're about, and run_ru
 
 - A team is swamped when three clues await an answer, or as many as the script's Setup says, or while you hold the news. Urgent news still gets through. *Answered* or *Set aside* takes a clue off the count.
 - A fact has two states. An inject that's due but untrue is withdrawn for good, unless it's set to wait. That can happen while you're reading it, and it then counts as never heard.
-- Each action, inject and consequence happens at most once. A consequence whose conditions fail doesn't happen, unless it's cued again. Of the consequences that are due, the earliest in the script goes next, even if it has only just been cued. Injects come last in a second.
+- A consequence whose conditions fail doesn't happen, unless it's cued again. Of the consequences that are due, the earliest in the script goes next, even if it has only just been cued. Injects come last in a second.
 - Response times are on the drill's clock. Skipped time counts, and the debrief says how much there was. Paused time doesn't, so reading a clue restarts a paused clock. A clue that the team had already dealt with has no response time.
 - The R key records the top card as read. If another card lost that place in the last 15 seconds, and you hadn't dealt with it, R asks for a second press.
 - You can't skip while a card is on offer. A skip stops at true news even if that's held back. The page skips by itself only if you ask it to, once no clue is open and 20 seconds have passed with no move, undo, untick or pause, and not while the clock is paused or the news is held.
