@@ -50,7 +50,7 @@ Skipping and waiting share the code that runs a single second, so those proofs c
 
 **Undoing, unticking, pausing and the device's clock can't break those rules.** A run is saved as its moves. It's proved that, whatever is done to it and whatever the device's clock says, each of them can be made again at its own second, and the drill's clock is behind none. Undo takes back just the latest move and any time that it skipped. A run that has stopped never changes, and until then an untick is refused just if the other moves couldn't be made without that action. It's also proved, by Stet's experimental model of a page, that no control passes the run a skip of its own making, and that the page ends or deletes a drill only after a yes. That it's the drill which was asked about is only tested.
 
-**Where the proofs stop.** They cover a run that the page made. In one that was edited in storage, or saved by a version with other rules, a move that no longer applies is ignored, and the drill and its debrief show a warning. The Markdown doesn't. Which card the R key records, noticing an absence or a clock that was set back, automatic skipping, saving, sharing between tabs, the editor and all that's drawn are only tested. That a script has no repeated or missing id is checked on every change to it, and isn't proved.
+**Where the proofs stop.** They cover a run that the page made. In one that was edited in storage, or saved by a version with other rules, a move that no longer applies is ignored, and the drill, its debrief and the Markdown carry a warning. Which card the R key records, noticing an absence or a clock that was set back, automatic skipping, saving, sharing between tabs, the editor and all that's drawn are only tested. That a script has no repeated or missing id is checked on every change to it, and isn't proved.
 
 The claims are in site/src/rules, beside the code that they're about, and run_rules.stet has the three rules for a whole run. Page tests read the figures back. In sittings.tests, random scripts are played with pauses, undoing, unticking, reloads and a clock that jumps back, and compared after every step with plain_drill.tests, a slow drill that shares only types with the real one. A page test can't move the page's clock, so those of a sleep or a jump move the saved times instead.
 

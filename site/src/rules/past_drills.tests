@@ -17,7 +17,7 @@ test "a drill that an earlier version saved has the debrief that it had then" {
 
   for name in names {
     sitting = json.decode<Run>(past_file("{name}.json"))
-    expect sitting.is_intact()
-    expect report.markdown(sitting.final_drill(), "Monday") == past_file("{name}.md")
+    expect report.markdown(sitting.final_drill(), "Monday", sitting.is_intact())
+      == past_file("{name}.md")
   }
 }

@@ -3,12 +3,14 @@ import ./debrief { Clue }
 import ./drill { Drill }
 import ./seconds { clock_text, clock_text_or_dash }
 import ./story
+import ./wording { damage_warning }
 
-pub fn markdown(drill: Drill, date: Str) -> Text {
+pub fn markdown(drill: Drill, date: Str, is_intact: Bool) -> Text {
   summary = debrief.summary(drill)
-  var lines: List<Text> = [
-    "# Debrief: {escaped(drill.script.title)}",
-    "",
+  var lines: List<Text> = ["# Debrief: {escaped(drill.script.title)}", ""]
+  if not is_intact { lines += ["**Warning:** {damage_warning}", ""] }
+
+  lines += [
     "- Date: {date}",
     "- Length: {clock_text(drill.now)}",
     "- Clues answered: {summary.answered} of {summary.asked}",

@@ -37,7 +37,7 @@ test "the report gives each clue's outcome, and credits only the move that answe
     expect drill.play(move)
   }
 
-  lines = markdown(drill, "Monday").lines()
+  lines = markdown(drill, "Monday", true).lines()
   expect lines[3..6] == ["- Length: 1:08", "- Clues answered: 3 of 5", "- Median response: 0:20"]
   expect lines[9..16] == [
     "| A | 0:00 | 0:01 | 0:40 (0:28 skipped) | Roll back |",

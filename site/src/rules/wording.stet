@@ -3,6 +3,9 @@ import ./drill { Move }
 import ./script { Cue, Id, Script, State, Timing }
 import ./seconds { clock_text }
 
+pub const damage_warning =
+  "Some of this drill's saved moves no longer fit its script, so what's shown may be wrong."
+
 // The title of an action, an inject or a consequence.
 pub fn title_of(script: Script, id: Id) -> Text {
   if script.actions.first_where(it => it.id == id) is some(action) { return action.title }

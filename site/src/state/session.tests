@@ -103,16 +103,21 @@ test "saved drills that are damaged are reported" {
   expect tab.has_text(css(".toast"), "The drills saved in this browser couldn't be read.")
 }
 
-test "a debrief says so if a saved reading can't be made again" {
+test "a debrief and its Markdown say so if a saved reading can't be made again" {
   tab = start_drill()
   read_out(tab, "The pager goes off")
   end_drill(tab)
-  expect tab.count(css(".alert")) == 0
+  tab.click("Copy")
+  expect tab.count(css(".alert")) == 0 and tab.copied()?.contains("may be wrong") == false
 
   saved = tab.stored(:unsent, "runs") else ""
   tab.store(:unsent, "runs", saved.replace(`"read_out":51`, `"read_out":52`))
   tab.reload()
   expect tab.has_text(css(".alert"), "may be wrong")
+  tab.click("Copy")
+  tab.click("Download")
+  expect tab.copied()?.lines()[2] == "**Warning:** {tab.texts(css(".alert"))[0]}"
+  expect tab.downloads()[0].body.utf8() == tab.copied()
 }
 
 test "a drill and its debrief warn just if a saved move can't be made at its second" {

@@ -9,7 +9,7 @@ import ../rules/run { Run }
 import ../state/session
 
 fn markdown(sitting: Run) -> Text {
-  report.markdown(sitting.final_drill(), locale.date_time(sitting.started_at))
+  report.markdown(sitting.final_drill(), locale.date_time(sitting.started_at), sitting.is_intact())
 }
 
 action copy_report(text: Text) {

@@ -1,6 +1,7 @@
 // Small pieces that several screens share.
 import icons { Icon }
 import ../rules/script { Channel, Inject }
+import ../rules/wording { damage_warning }
 
 pub view ChannelIcon(channel: Channel) {
   match channel {
@@ -27,7 +28,5 @@ pub view CueCard(inject: Inject, children: view()) {
 }
 
 pub view DamageWarning() {
-  <p class="alert warning">
-    "Some of this drill's saved moves no longer fit its script, so what's shown may be wrong."
-  </p>
+  <p class="alert warning">{damage_warning}</p>
 }
