@@ -5,7 +5,7 @@ import ../rules/revisions
 import ../rules/script { Action, Channel, Consequence, Fact, Inject, Purpose }
 import ../state/workshop
 import ./form_dialog { FormDialog, NeededText }
-import ./pickers { ActionPicker, StatePicker, TimingPicker }
+import ./pickers { ActionPicker, ComebackField, StatePicker, TimesField, TimingPicker }
 
 pub view ItemForm(original: Item, is_new: Bool, on.close) {
   var item = original
@@ -55,6 +55,10 @@ view InjectFields(edit inject: Inject) {
   </div>
   <label>"Words to read out" <textarea required value={edit @inject.words}></textarea></label>
   <TimingPicker timing={edit @inject.timing}/>
+  <div class="pair">
+    <TimesField times={edit @inject.times_at_most}/>
+    <ComebackField interval={edit @inject.comes_back_after}/>
+  </div>
   <StatePicker id="needs" label="True only while" states={edit @inject.needs}/>
   <ActionPicker id="answers" label="Answered by any of" actions={edit @inject.answers}/>
   <label>"Private hint" <input autocomplete="off" value={edit @inject.hint}/></label>
@@ -86,11 +90,13 @@ view ActionFields(edit action: Action) {
     </select>
   </label>
   <StatePicker id="sets" label="At once makes" states={edit @action.sets}/>
+  <div class="pair"><TimesField times={edit @action.times_at_most}/></div>
 }
 
 view ConsequenceFields(edit consequence: Consequence) {
   <NeededText label="Title" example="The backlog clears" text={edit @consequence.title}/>
   <TimingPicker timing={edit @consequence.timing}/>
+  <div class="pair"><TimesField times={edit @consequence.times_at_most}/></div>
   <StatePicker id="needs" label="Happens only if" states={edit @consequence.needs}/>
   <StatePicker id="sets" label="Makes" states={edit @consequence.sets}/>
 }

@@ -117,3 +117,45 @@ test "a form's Save is in sight at 1280 by 800, and covers no field that has the
   tab.focus(last_field)
   expect not tab.bounding_box(last_field).overlaps(tab.bounding_box(css("dialog footer")))
 }
+
+test "an item's times start at 1, and are listed once there are more" {
+  (list, title) = each(
+    ("Injects", "The pager goes off"),
+    ("Actions", "Check the dashboards"),
+    ("Consequences", "The rollback finishes"),
+  )
+  tab = open_form(list, "Edit {title}")
+  listed = css(".items li:first-child .repeats")
+  expect tab.value("Times at most") == "1" and tab.count(listed) == 0
+  tab.type("Times at most", "9")
+  tab.click("Save")
+  expect tab.texts(listed) == ["9 times at most"]
+}
+
+test "an inject can be made to come back, and not to any more" {
+  tab = open_form("Injects", "Edit The pager goes off")
+  listed = css(".items li:first-child .repeats")
+  tab.type("Times at most", "2")
+  tab.type("Comes back after", "0:01")
+  tab.click("Save")
+  expect tab.texts(listed) == ["2 times at most", "Comes back after 0:01"]
+
+  tab.click("Edit The pager goes off")
+  expect tab.value("Comes back after") == "0:01"
+  tab.type("Comes back after", "")
+  tab.click("Save")
+  expect tab.texts(listed) == ["2 times at most"]
+}
+
+test "times or a comeback that are out of range aren't saved" {
+  tab = open_form("Injects", "Edit The pager goes off")
+  (field, text) = if each(true, false) {
+    ("Times at most", each("0", "10", "", "1.5", "-1", "two"))
+  } else {
+    ("Comes back after", each("0:00", "0", "1:75", "soon", "1441"))
+  }
+
+  tab.type(field, text)
+  tab.click("Save")
+  expect tab.count(css("dialog")) == 1 and tab.stored(:unsent, "script") is none
+}

@@ -1,8 +1,8 @@
-// Fields that choose among a script's own facts, actions and cues.
+// Fields for an item's times, and those that choose among a script's own facts, actions and cues.
 import text_search
 import widgets/combobox { MultiSelect, Option }
 import ../rules/revisions
-import ../rules/script { Cue, Id, State, Timing }
+import ../rules/script { Cue, Id, Interval, State, Times, Timing }
 import ../rules/seconds { Seconds, clock_text, parse_clock }
 import ../rules/wording { cue_text, state_text, title_of }
 import ../state/workshop
@@ -43,6 +43,39 @@ pub view TimingPicker(edit timing: Timing) {
       </select>
     </label>
   </div>
+}
+
+pub view TimesField(edit times: Times) {
+  <label>
+    "Times at most" <input required inputmode="numeric" autocomplete="off" value={edit @times}/>
+  </label>
+}
+
+// This is a Delay that can't be 0:00.
+data Comeback { seconds: Interval }
+
+Comeback is Shown {
+  fn text(self) -> Text { "{clock_text(@seconds)}" }
+}
+
+Comeback is FromText {
+  misfit = "must be minutes and seconds, and at least 0:01"
+
+  fn read(text: Str) -> Comeback? { Comeback { seconds: try Interval.of(try parse_clock(text)) } }
+}
+
+pub view ComebackField(edit interval: Interval?) {
+  var comeback = @interval.map(seconds => Comeback { seconds })
+
+  <label>
+    "Comes back after"
+    <input
+      autocomplete="off"
+      placeholder="Optional: from each reading, if it has times left"
+      value={edit @comeback}
+      on.input={@interval = @comeback?.seconds}
+    />
+  </label>
 }
 
 fn state_option(state: State) -> Option {

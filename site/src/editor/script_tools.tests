@@ -1,3 +1,4 @@
+import json
 import test_tabs { BrowserTab, css, open_tab }
 import ../facilitator { end_drill, read_out }
 
@@ -40,6 +41,29 @@ test "a file that's damaged, misspelled or tangled is refused" {
   )
   choose_file(tab, text.bytes)
   expect tab.count(css(".toast[data-kind=error]")) == 1 and tab.is_disabled("Undo")
+}
+
+test "a file's limits are refused if they're out of range" {
+  tab = open_tab("/script")
+  (list, limit) = if each(true, false) {
+    (each("actions", "injects", "consequences"), `"times_at_most":` + each("0", "10"))
+  } else {
+    ("injects", `"comes_back_after":` + each("0", "86401"))
+  }
+
+  choose_file(tab, (`{"title":"T","` + list + `":[{"id":1,"title":"I",` + limit + `}]}`).bytes)
+  expect tab.has_text(css(".toast[data-kind=error]"), "must be from 1") and tab.is_disabled("Undo")
+}
+
+test "a file's limits are 1 unless it gives them, and a download keeps them" {
+  tab = open_tab("/script")
+  file = `{"title":"T","injects":[{"id":1,"title":"Old"},`
+    + `{"id":2,"title":"New","times_at_most":9,"comes_back_after":75}]}`
+  choose_file(tab, file.bytes)
+  expect tab.texts(css(".repeats")) == ["9 times at most", "Comes back after 1:15"]
+  tab.click("Download")
+  injects = json.decode<Script>(tab.downloads()[0].body).injects
+  expect injects.map(it => (it.times_at_most, it.comes_back_after)) == [(1, none), (9, some(75))]
 }
 
 test "even a blank script can be run and debriefed" {

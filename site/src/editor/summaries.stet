@@ -1,6 +1,7 @@
 // How each kind of item looks in the editor's lists.
 import ../rules/items { Item }
-import ../rules/script { Action, Consequence, Fact, Inject, State }
+import ../rules/script { Action, Consequence, Fact, Inject, State, Times }
+import ../rules/seconds { clock_text }
 import ../rules/wording { state_text, timing_text, title_of }
 import ../state/workshop
 import ../views/parts { ChannelIcon }
@@ -20,6 +21,10 @@ view InjectSummary(inject: Inject) {
     <h3>{inject.title}</h3>
     <span class="timing">{timing_text(workshop.draft, inject.timing)}</span>
     if inject.is_urgent { <span class="badge danger">"Urgent"</span> }
+    <Limit times={inject.times_at_most}/>
+    if inject.comes_back_after is some(interval) {
+      <span class="badge repeats">"Comes back after {clock_text(interval)}"</span>
+    }
   </div>
   <p>{inject.words}</p>
   <div class="terms">
@@ -46,7 +51,11 @@ view FactSummary(fact: Fact) {
 }
 
 view ActionSummary(action: Action) {
-  <div class="row"><h3>{action.title}</h3><span class="badge">{action.purpose.label}</span></div>
+  <div class="row">
+    <h3>{action.title}</h3>
+    <span class="badge">{action.purpose.label}</span>
+    <Limit times={action.times_at_most}/>
+  </div>
   <div class="terms"><States label="At once makes" states={action.sets}/></div>
 }
 
@@ -54,11 +63,16 @@ view ConsequenceSummary(consequence: Consequence) {
   <div class="row">
     <h3>{consequence.title}</h3>
     <span class="timing">{timing_text(workshop.draft, consequence.timing)}</span>
+    <Limit times={consequence.times_at_most}/>
   </div>
   <div class="terms">
     <States label="Only if" states={consequence.needs}/>
     <States label="Makes" states={consequence.sets}/>
   </div>
+}
+
+view Limit(times: Times) {
+  if times > 1 { <span class="badge repeats">"{times} times at most"</span> }
 }
 
 view States(label: Str, states: [State]) {

@@ -1,6 +1,6 @@
 // What the facilitator prepares before a drill.
 import json { Json }
-import ./seconds { Seconds }
+import ./seconds { Seconds, max_seconds }
 
 // Facts, actions, injects and consequences share one series of ids.
 pub type Id = Int where 0 <= it <= 1_000_000_000
@@ -21,6 +21,11 @@ pub fn State.opposite(self) -> State { State { ..self, is_trouble: not @is_troub
 pub type Cue = start | action(Id) | reading(Id) | change(State)
 
 pub data Timing { cue: Cue = :start, delay: Seconds = 0 }
+
+// How often an action, an inject or a consequence may happen in one drill.
+pub type Times = Int where 1 <= it <= 9, "must be from 1 to 9"
+
+pub type Interval = Int where 1 <= it <= max_seconds, "must be from 1 second to a day"
 
 pub table Channel | label: Str {
   alert           | "Alert"
@@ -49,6 +54,9 @@ pub data Inject {
   is_urgent: Bool = false,
   // The actions that count as a response. With none, the news needs no response.
   answers: List<Id> = [],
+  times_at_most: Times = 1,
+  // Reading it out cues it again with this delay, if it has times left.
+  comes_back_after: Interval? = none,
 }
 
 pub table Purpose | label: Str {
@@ -57,8 +65,8 @@ pub table Purpose | label: Str {
   communicate     | "Communicate"
 }
 
-// Something that the team may decide to do, once.
-pub data Action { key id: Id, title: Text, purpose: Purpose = :fix, sets: List<State> = [] }
+// Something that the team may decide to do.
+pub data Action { key id: Id, title: Text, purpose: Purpose = :fix, sets: List<State> = [], times_at_most: Times = 1 }
 
 // Something that the pretend system does by itself, if its needs hold when its time comes.
 pub data Consequence {
@@ -67,6 +75,7 @@ pub data Consequence {
   timing: Timing = Timing {},
   needs: List<State> = [],
   sets: List<State> = [],
+  times_at_most: Times = 1,
 }
 
 // How many unanswered clues it takes to swamp the team.
