@@ -16,8 +16,9 @@ pub type Drill {
   pub readonly facts: Facts,
   // When each inject or consequence that has been cued will be due.
   pub readonly timers: Map<Id, Int> = Map(),
-  // The actions that were taken, the consequences that happened and the injects that came due.
-  pub readonly done: Set<Id> = Set(),
+  // How often each action has been taken, each consequence has happened and each inject has come
+  // due.
+  used: Map<Id, Int> = Map(),
   // The injects that are due, and haven't been read out or put aside.
   pub readonly tray: List<Inject> = [],
   pub readonly responses: Responses = Responses(),
@@ -65,7 +66,7 @@ pub fn Drill.new(script: Script) -> Drill {
 
 // Returns false if the script has no such action, or the team has taken it already.
 pub fn Drill.act(edit self, id: Id) -> Bool {
-  claim result == (not old @done.has(id) and old @script.actions.any(it => it.id == id))
+  claim result == ((old self).has_times_left(id) and old @script.actions.any(it => it.id == id))
   claim if not result { identical(self, old self) }
 
   // It stops the stopwatch of just the unanswered clues that name it.
@@ -79,8 +80,8 @@ pub fn Drill.act(edit self, id: Id) -> Bool {
   }
 
   action = @script.actions.first_where(it => it.id == id) else return false
-  if @done.has(id) { return false }
-  @done.add(id)
+  if not @has_times_left(id) { return false }
+  @use_time(id)
   @record(:acted(id))
   @responses.answer_by_action(id, @now)
   @change_facts(action.sets)
@@ -89,6 +90,12 @@ pub fn Drill.act(edit self, id: Id) -> Bool {
   true
 }
 
+pub fn Drill.times_used(self, id: Id) -> Int { @used.get(id) else 0 }
+
+pub fn Drill.has_times_left(self, id: Id) -> Bool { @times_used(id) < @script.limit(id) }
+
+fn Drill.use_time(edit self, id: Id) { @used[id] = @times_used(id) + 1 }
+
 // When this first happened, if it has.
 pub fn Drill.time_of(self, event: Event) -> Seconds? {
   @entries.first_where(it => it.event == event)?.at
@@ -96,7 +103,9 @@ pub fn Drill.time_of(self, event: Event) -> Seconds? {
 
 fn Drill.change_facts(edit self, states: [State]) {
   claim follows_from(old @facts, states, @facts)
-  claim every id in @done { @timers.has(id) == (old @timers).has(id) }
+  claim every id: Id {
+    @has_times_left(id) or @timers.has(id) == (old @timers).has(id)
+  }
 
   for state in states {
     if @facts.holds(state) { continue }
@@ -117,11 +126,11 @@ spec fn follows_from(before: Facts, states: [State], later: Facts) -> Bool {
 }
 
 fn Drill.start_timers(edit self, cue: Cue) {
-  // A cue that comes again doesn't restart a countdown, or repeat what has already happened.
+  // A cue that comes again doesn't restart a countdown, or repeat what's used up.
   claim every id, due in old @timers { @timers.get(id) == due }
   claim every id, due in @timers {
     if not (old @timers).has(id) {
-      not @done.has(id) and any it in @script.timings() {
+      @has_times_left(id) and any it in @script.timings() {
         it.0 == id and it.1.cue == cue and due == @now + it.1.delay
       }
     }
@@ -129,11 +138,11 @@ fn Drill.start_timers(edit self, cue: Cue) {
 
   // All else that it cues is counting down.
   claim every it in @script.timings() {
-    if it.1.cue == cue and not @done.has(it.0) { @timers.has(it.0) }
+    if it.1.cue == cue and @has_times_left(it.0) { @timers.has(it.0) }
   }
 
   for (id, timing) in @script.timings() {
-    if timing.cue == cue and not @done.has(id) and not @timers.has(id) {
+    if timing.cue == cue and @has_times_left(id) and not @timers.has(id) {
       @timers[id] = @now + timing.delay
     }
   }

@@ -65,7 +65,7 @@ test "consequences that cue each other at once still come to an end" {
     ],
   })
 
-  expect drill.done.size == 3 and drill.timers.is_empty() and drill.facts.holds(trouble(queue))
+  expect drill.used.size == 3 and drill.timers.is_empty() and drill.facts.holds(trouble(queue))
 }
 
 // A script in which the facts change by themselves at these seconds, and nothing else happens.
@@ -130,6 +130,28 @@ test "a consequence that was averted happens if it's cued again, but then no mor
   drill.skip_to(500)
   expect drill.time_of(:averted(recovery, fine(payments))) == 30
   expect drill.entries.filter(it => it.event == :happened(recovery)).map(it => Int(it.at)) == [50]
+}
+
+test "a consequence happens up to its limit, and neither an ignored cue nor an aversion counts" {
+  var changes = List<(Seconds, State)>()
+  for (up, down) in [(10, 15), (30, 32), (34, 45), (50, 65), (70, 85)] {
+    changes += [(up, fine(payments)), (down, trouble(payments))]
+  }
+
+  var script = flapping(changes)
+  script.consequences.push(Consequence {
+    id: recovery,
+    title: "Recovery",
+    timing: after(:change(fine(payments)), 10),
+    needs: [fine(payments)],
+    times_at_most: 2,
+  })
+
+  var drill = Drill(script)
+  drill.skip_to(500)
+  expect drill.time_of(:averted(recovery, fine(payments))) == 20
+  expect drill.entries.filter(it => it.event == :happened(recovery)).map(it => Int(it.at))
+    == [40, 60]
 }
 
 // Payments recover at 0:20, which at once lengthens the queue. That's listed first.

@@ -19,7 +19,8 @@ pub fn Drill.play(edit self, move: Move) -> Bool {
   // A card on offer can always be read, an action taken once, and the clock sent forward.
   claim match move {
     :read_out(id) => result == any it in (old self).offered() { it.id == id }
-    :act(id) => result == (not old @done.has(id) and old @script.actions.any(it => it.id == id))
+    :act(id) =>
+      result == ((old self).has_times_left(id) and old @script.actions.any(it => it.id == id))
     :skip(to) => result == (to > old @now)
     else => true
   }

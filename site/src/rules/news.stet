@@ -69,7 +69,8 @@ pub fn Drill.read_out(edit self, id: Id) -> Bool {
 
   inject = @offered().first_where(it => it.id == id) else return false
   @tray.retain(it => it.id != id)
-  @responses.begin(id, inject.answers, @done, @now)
+  is_dealt_with = inject.answers.any(it => not @has_times_left(it))
+  @responses.begin(id, inject.answers, is_dealt_with, @now)
   @record(:read_out(id))
   @start_timers(:reading(id))
   @settle()
@@ -143,7 +144,7 @@ fn Drill.fill_tray(edit self) {
     invariant every it in @script.injects { not @is_due(it.id) or arrivals[at..].has(it) }
 
     @timers.swap_remove(inject.id)
-    @done.add(inject.id)
+    @use_time(inject.id)
     @record(:came_due(inject.id))
     @tray.push(inject)
   }

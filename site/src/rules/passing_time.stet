@@ -52,7 +52,7 @@ fn Drill.run_due(edit self) {
 }
 
 // Of the consequences that are due, the earliest in the script goes next. Only one that happens can
-// cue another, and none happens twice, so this comes to an end. Injects come last, so that they're
+// cue another, and each has a limit, so this comes to an end. Injects come last, so that they're
 // judged by the facts that those leave.
 fn Drill.settle(edit self) {
   claim @now == old @now and identical(@responses, old @responses)
@@ -78,27 +78,28 @@ fn Drill.settle(edit self) {
   @review_tray()
 }
 
-spec fn Drill.may_happen(self, id: Id) -> Bool { not @done.has(id) or @timers.has(id) }
+spec fn Drill.turns_left(self, id: Id) -> Int {
+  max(@script.limit(id) - @times_used(id), if @timers.has(id) { 1 } else { 0 })
+}
 
-spec fn Drill.still_to_happen(self) -> Int { @script.consequences.count(it => @may_happen(it.id)) }
+spec fn Drill.still_to_happen(self) -> Int { @script.consequences.sum(it => @turns_left(it.id)) }
 
 fn Drill.resolve(edit self, consequence: Consequence) {
   claim every i in old @entries.size..@entries.size { @entries[i].event is not :withdrawn(_, _) }
 
-  // It uses up the consequence or at least its countdown, and brings back nothing that's used up.
-  claim every id: Id {
-    if @may_happen(id) { (old self).may_happen(id) }
-  }
-
+  // It uses up a time or at least a countdown, and gives no time back.
+  claim every id: Id { @turns_left(id) <= (old self).turns_left(id) }
   claim if (old @timers).has(consequence.id) {
-    not @may_happen(consequence.id) or @timers.size < old @timers.size
+    @turns_left(consequence.id) < (old self).turns_left(consequence.id)
+      or @timers.size < old @timers.size
   }
 
-  // It happens just if its needs hold. If it's averted, it changes nothing and can be cued again.
+  // It happens just if its needs hold. If it's averted, it changes nothing and uses no time.
   claim if (old @facts).allow(consequence.needs) {
-    @done.has(consequence.id) and follows_from(old @facts, consequence.sets, @facts)
+    @times_used(consequence.id) == (old self).times_used(consequence.id) + 1
+      and follows_from(old @facts, consequence.sets, @facts)
   } else {
-    identical(@done, old @done) and identical(@facts, old @facts)
+    identical(@used, old @used) and identical(@facts, old @facts)
   }
 
   @timers.swap_remove(consequence.id)
@@ -107,7 +108,7 @@ fn Drill.resolve(edit self, consequence: Consequence) {
     return
   }
 
-  @done.add(consequence.id)
+  @use_time(consequence.id)
   @record(:happened(consequence.id))
   @change_facts(consequence.sets)
 }

@@ -12,6 +12,7 @@ pub data PlainDrill {
   now: Int = 0,
   in_trouble: List<Id>,
   countdowns: Map<Id, Int> = Map(),
+  // An id is here once for each time that it has used.
   spent: List<Id> = [],
   pile: List<Inject> = [],
   first_due: Map<Id, Int> = Map(),
@@ -122,14 +123,20 @@ fn PlainDrill.make_true(edit self, states: [State]) {
 }
 
 fn PlainDrill.cue(edit self, cue: Cue) {
-  var cued = @script.injects.filter(it => it.timing.cue == cue).map(it => (it.id, it.timing.delay))
-  cued += @script.consequences
-    .filter(it => it.timing.cue == cue)
-    .map(it => (it.id, it.timing.delay))
-  for (id, delay) in cued {
-    if not @spent.has(id) { _ = @countdowns.get_or_insert(id, delay) }
+  for inject in copy @script.injects {
+    if inject.timing.cue == cue and not @spent.has(inject.id) {
+      _ = @countdowns.get_or_insert(inject.id, inject.timing.delay)
+    }
+  }
+
+  for consequence in copy @script.consequences {
+    if consequence.timing.cue == cue and @times(consequence.id) < consequence.times_at_most {
+      _ = @countdowns.get_or_insert(consequence.id, consequence.timing.delay)
+    }
   }
 }
+
+fn PlainDrill.times(self, id: Id) -> Int { @spent.count(it => it == id) }
 
 fn PlainDrill.has_run_out(edit self, id: Id) -> Bool {
   @countdowns.get(id) == 0 and @countdowns.swap_remove(id) is not none

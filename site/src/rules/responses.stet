@@ -26,16 +26,15 @@ pub fn Responses.new() -> Responses { Responses {} }
 
 pub fn Responses.awaited(self) -> List<Reading> { @readings.filter(it => it.outcome is :awaited) }
 
-pub fn Responses.begin(edit self, inject: Id, answers: [Id], taken: Set<Id>, now: Seconds) {
+pub fn Responses.begin(edit self, inject: Id, answers: [Id], is_dealt_with: Bool, now: Seconds) {
   // The team is waited on just when there's an answer to give, and they haven't given one.
   claim @readings.last() is some(reading)
     and reading.answers == answers
-    and (reading.outcome is :awaited)
-      == (answers.size > 0 and every answer in answers { not taken.has(answer) })
+    and (reading.outcome is :awaited) == (answers.size > 0 and not is_dealt_with)
 
   outcome: Outcome = if answers.is_empty() {
     :not_needed
-  } else if answers.any(it => taken.has(it)) {
+  } else if is_dealt_with {
     :anticipated
   } else {
     :awaited

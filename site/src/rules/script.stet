@@ -66,7 +66,13 @@ pub table Purpose | label: Str {
 }
 
 // Something that the team may decide to do.
-pub data Action { key id: Id, title: Text, purpose: Purpose = :fix, sets: List<State> = [], times_at_most: Times = 1 }
+pub data Action {
+  key id: Id,
+  title: Text,
+  purpose: Purpose = :fix,
+  sets: List<State> = [],
+  times_at_most: Times = 1,
+}
 
 // Something that the pretend system does by itself, if its needs hold when its time comes.
 pub data Consequence {
@@ -103,6 +109,11 @@ pub fn at(delay: Seconds) -> Timing { Timing { delay } }
 pub fn after(cue: Cue, delay: Seconds) -> Timing { Timing { cue, delay } }
 
 pub fn Script.inject(self, id: Id) -> read Inject? { @injects.first_where(it => it.id == id) }
+
+// How often the item with this id may happen.
+pub fn Script.limit(self, id: Id) -> Times {
+  @consequences.first_where(it => it.id == id)?.times_at_most else 1
+}
 
 // The id and timing of everything that's counted down to.
 pub fn Script.timings(self) -> List<(Id, Timing)> {

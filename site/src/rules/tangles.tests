@@ -32,6 +32,7 @@ pub fn some_script(edit rng: random.Rng) -> Script {
       timing: some_timing(edit rng),
       needs: some_states(edit rng),
       sets: some_states(edit rng),
+      times_at_most: 1 + rng.below(3),
     })
 
     script.injects.push(Inject {
