@@ -10,6 +10,9 @@ part moves
 part news
 part passing_time
 
+// One of the times that the team took an action, which count from 1.
+pub data Taking { action: Id, time: Int, at: Seconds }
+
 pub type Drill {
   pub readonly script: Script,
   pub readonly now: Seconds = 0,
@@ -21,6 +24,8 @@ pub type Drill {
   used: Map<Id, Int> = Map(),
   // The injects that are due, and haven't been read out or put aside.
   pub readonly tray: List<Inject> = [],
+  // The injects for which the team has taken an answer since they were last cued.
+  forestalled: Set<Id> = Set(),
   pub readonly responses: Responses = Responses(),
   pub readonly is_holding: Bool = false,
   pub readonly entries: List<Entry> = [],
@@ -64,7 +69,7 @@ pub fn Drill.new(script: Script) -> Drill {
   drill
 }
 
-// Returns false if the script has no such action, or the team has taken it already.
+// Returns false if the script has no such action, or it's used up.
 pub fn Drill.act(edit self, id: Id) -> Bool {
   claim result == ((old self).has_times_left(id) and old @script.actions.any(it => it.id == id))
   claim if not result { identical(self, old self) }
@@ -82,12 +87,30 @@ pub fn Drill.act(edit self, id: Id) -> Bool {
   action = @script.actions.first_where(it => it.id == id) else return false
   if not @has_times_left(id) { return false }
   @use_time(id)
-  @record(:acted(id))
+  @record(:acted(id, @responses.answered_by(id)))
+  @forestall(id)
   @responses.answer_by_action(id, @now)
   @change_facts(action.sets)
   @start_timers(:action(id))
   @settle()
   true
+}
+
+fn Drill.forestall(edit self, action: Id) {
+  for inject in @script.injects {
+    if inject.answers.has(action) { @forestalled.add(inject.id) }
+  }
+}
+
+pub fn Drill.takings(self, action: Id) -> List<Taking> {
+  var takings = List<Taking>()
+  for entry in @entries {
+    if entry.event is :acted(id, _) and id == action {
+      takings.push(Taking { action, time: takings.size + 1, at: entry.at })
+    }
+  }
+
+  takings
 }
 
 pub fn Drill.times_used(self, id: Id) -> Int { @used.get(id) else 0 }
@@ -144,6 +167,7 @@ fn Drill.start_timers(edit self, cue: Cue) {
   for (id, timing) in @script.timings() {
     if timing.cue == cue and @has_times_left(id) and not @timers.has(id) {
       @timers[id] = @now + timing.delay
+      @forestalled.swap_remove(id)
     }
   }
 }

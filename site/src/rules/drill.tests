@@ -1,3 +1,4 @@
+import ./responses { Outcome }
 import ./script { after, fine, trouble }
 import ./small_outage {
   alarm, apologize, boss, complaint, outage, overflow, payments, queue, recovery, roll_back,
@@ -22,7 +23,7 @@ fn rolled_back_at(second: Seconds) -> List<(Int, Event)> {
 
 test "a fix that lands too late doesn't stop a consequence" {
   expect rolled_back_at(41) == [
-    (41, :acted(roll_back)),
+    (41, :acted(roll_back, [])),
     (100, :happened(overflow)),
     (100, :changed(trouble(queue))),
     (101, :happened(recovery)),
@@ -32,7 +33,7 @@ test "a fix that lands too late doesn't stop a consequence" {
 
 test "consequences in the same second go in the script's order, so one can avert the next" {
   expect rolled_back_at(40) == [
-    (40, :acted(roll_back)),
+    (40, :acted(roll_back, [])),
     (100, :happened(recovery)),
     (100, :changed(fine(payments))),
     (100, :averted(overflow, trouble(payments))),
@@ -42,6 +43,18 @@ test "consequences in the same second go in the script's order, so one can avert
 test "an action is taken once, and only if it's in the script" {
   var drill = Drill(outage)
   expect drill.act(roll_back) and not drill.act(roll_back) and not drill.act(99)
+}
+
+test "an action is taken up to its limit, and sets its facts each time" {
+  var script = flapping([(20, trouble(payments)), (40, trouble(payments))])
+  script.actions[1].times_at_most = 2
+
+  var drill = Drill(script)
+  for (second, has_time_left) in [(10, true), (30, true), (50, false)] {
+    drill.skip_to(second)
+    expect drill.act(switch_over) == has_time_left
+    expect drill.facts.holds(fine(payments)) == has_time_left
+  }
 }
 
 test "consequences that cue each other at once still come to an end" {
@@ -299,6 +312,32 @@ test "a clue that the team had already dealt with has no response time" {
   var drill = drill_at(35)
   expect drill.act(apologize) and drill.read_out(complaint)
   expect drill.responses.readings.map(it => it.outcome) == [:anticipated]
+}
+
+test "an answer with times left deals with a clue only if it's taken after the cue" {
+  var script = copy outage
+  script.actions[2].times_at_most = 3
+  script.injects[1].timing = after(:action(roll_back), 0)
+  (actions, outcome): (List<Id>, Outcome) = each(
+    ([apologize, roll_back], :awaited),
+    ([apologize, apologize, roll_back], :awaited),
+    ([roll_back, apologize], :anticipated),
+    ([apologize, apologize, apologize, roll_back], :anticipated),
+  )
+
+  var drill = Drill(script)
+  for action in actions { expect drill.act(action) }
+  expect drill.read_out(complaint) and drill.responses.readings[0].outcome == outcome
+}
+
+test "the taking that cues a clue hasn't dealt with it" {
+  var script = copy outage
+  script.actions[2].times_at_most = 2
+  script.injects[1].timing = after(:action(apologize), 0)
+
+  var drill = Drill(script)
+  expect drill.act(apologize) and drill.read_out(complaint)
+  expect drill.responses.readings[0].outcome == :awaited
 }
 
 test "unanswered clues swamp the team, until one is answered or set aside" {

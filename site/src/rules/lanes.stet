@@ -88,7 +88,7 @@ fn reading_marks(reading: Reading, end: Int) -> List<Mark> {
 
 pub fn of_actions(drill: Drill) -> List<Lane> {
   drill.entries.filter_map(entry => {
-    :acted(id) = entry.event else return none
+    :acted(id, _) = entry.event else return none
     Lane { title: title_of(drill.script, id), marks: [point(:acted, entry.at)] }
   })
 }

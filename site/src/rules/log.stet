@@ -3,7 +3,7 @@ import ./script { Id, State }
 import ./seconds { Seconds }
 
 pub type Event =
-  | acted(action: Id)
+  | acted(action: Id, answered: List<Id>)
   | happened(consequence: Id)
   | averted(consequence: Id, unmet: State)
   | changed(State)

@@ -16,7 +16,7 @@ pub type Move =
 pub fn Drill.play(edit self, move: Move) -> Bool {
   claim if not result { identical(self, old self) }
 
-  // A card on offer can always be read, an action taken once, and the clock sent forward.
+  // A card on offer can always be read, an action taken until it's used up, and the clock sent forward.
   claim match move {
     :read_out(id) => result == any it in (old self).offered() { it.id == id }
     :act(id) =>

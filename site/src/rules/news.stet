@@ -69,7 +69,7 @@ pub fn Drill.read_out(edit self, id: Id) -> Bool {
 
   inject = @offered().first_where(it => it.id == id) else return false
   @tray.retain(it => it.id != id)
-  is_dealt_with = inject.answers.any(it => not @has_times_left(it))
+  is_dealt_with = @forestalled.has(id) or inject.answers.any(it => not @has_times_left(it))
   @responses.begin(id, inject.answers, is_dealt_with, @now)
   @record(:read_out(id))
   @start_timers(:reading(id))

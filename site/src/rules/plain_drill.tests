@@ -7,6 +7,8 @@ pub data Heard { inject: Id, at: Int, is_open: Bool, can_be_answered: Bool, took
 
 pub data Turn { at: Int, consequence: Id, has_happened: Bool }
 
+pub type Past = cued(inject: Id) | took(action: Id)
+
 pub data PlainDrill {
   script: Script,
   now: Int = 0,
@@ -18,6 +20,7 @@ pub data PlainDrill {
   first_due: Map<Id, Int> = Map(),
   heard: List<Heard> = [],
   turns: List<Turn> = [],
+  history: List<Past> = [],
   is_holding: Bool = false,
   // The latest second in which a consequence happened, or news came due and was true.
   stirred_at: Int = 0,
@@ -60,8 +63,9 @@ pub fn PlainDrill.play(edit self, move: Move) -> Bool {
   match move {
     :act(id) => {
       action = @script.actions.first_where(it => it.id == id) else return false
-      if @spent.has(id) { return false }
+      if @is_used_up(id) { return false }
       @spent.push(id)
+      @history.push(:took(id))
       for edit heard in @heard {
         is_named = @script.injects.any(it => it.id == heard.inject and it.answers.has(id))
         if is_named and heard.can_be_answered { heard.answer(@now) }
@@ -74,7 +78,7 @@ pub fn PlainDrill.play(edit self, move: Move) -> Bool {
     :read_out(id) => {
       if not @offered().has(id) { return false }
       answers = @pile.filter(it => it.id == id).flat_map(it => it.answers)
-      is_open = answers.size > 0 and not answers.any(it => @spent.has(it))
+      is_open = answers.size > 0 and not answers.any(it => @has_dealt_with(it, id))
       @heard.push(Heard { inject: id, at: @now, is_open, can_be_answered: is_open })
       @pile.retain(it => it.id != id)
       @cue(:reading(id))
@@ -124,8 +128,9 @@ fn PlainDrill.make_true(edit self, states: [State]) {
 
 fn PlainDrill.cue(edit self, cue: Cue) {
   for inject in copy @script.injects {
-    if inject.timing.cue == cue and not @spent.has(inject.id) {
-      _ = @countdowns.get_or_insert(inject.id, inject.timing.delay)
+    if inject.timing.cue == cue and not @spent.has(inject.id) and not @countdowns.has(inject.id) {
+      @countdowns[inject.id] = inject.timing.delay
+      @history.push(:cued(inject.id))
     }
   }
 
@@ -137,6 +142,15 @@ fn PlainDrill.cue(edit self, cue: Cue) {
 }
 
 fn PlainDrill.times(self, id: Id) -> Int { @spent.count(it => it == id) }
+
+fn PlainDrill.is_used_up(self, action: Id) -> Bool {
+  @script.actions.any(it => it.id == action and it.times_at_most == @times(action))
+}
+
+fn PlainDrill.has_dealt_with(self, action: Id, inject: Id) -> Bool {
+  cued_at = @history.find_last_where(it => it == :cued(inject)) else panic("It came due uncued.")
+  @is_used_up(action) or @history[cued_at..].has(:took(action))
+}
 
 fn PlainDrill.has_run_out(edit self, id: Id) -> Bool {
   @countdowns.get(id) == 0 and @countdowns.swap_remove(id) is not none

@@ -26,6 +26,11 @@ pub fn Responses.new() -> Responses { Responses {} }
 
 pub fn Responses.awaited(self) -> List<Reading> { @readings.filter(it => it.outcome is :awaited) }
 
+// The clues that this action would answer now.
+pub fn Responses.answered_by(self, action: Id) -> List<Id> {
+  @readings.filter(it => it.is_unanswered() and it.answers.has(action)).map(it => it.inject)
+}
+
 pub fn Responses.begin(edit self, inject: Id, answers: [Id], is_dealt_with: Bool, now: Seconds) {
   // The team is waited on just when there's an answer to give, and they haven't given one.
   claim @readings.last() is some(reading)

@@ -1,7 +1,7 @@
 // One sitting at the table: a script, a stopwatch and the moves that were made. Only this is saved.
 // The drill is worked out from it, so a reload or an undo can't leave one half changed.
 import json { Json }
-import ./drill { Drill, Move, answering_move }
+import ./drill { Drill, Move, Taking, answering_move }
 import ./responses { Reading }
 import ./script { Id, Script }
 import ./seconds { Seconds, max_seconds }
@@ -143,13 +143,15 @@ pub fn Run.undo(edit self, now: Moment) {
   @set_elapsed(@elapsed(now) - skipped * 1000, now)
 }
 
-// Takes back an action that was ticked by mistake, however long ago. Returns false if a later move
+pub fn Run.times_taken(self, action: Id) -> Int { @steps.count(it => it.move == :act(action)) }
+
+// Takes back one taking that was ticked by mistake, however long ago. Returns false if a later move
 // depends on it, since news that was read out on the strength of it can't be unsaid.
-pub fn Run.untick(edit self, action: Id, now: Moment) -> Bool {
+pub fn Run.untick(edit self, taking: Taking, now: Moment) -> Bool {
   claim if not result { identical(self, old self) }
 
   // The other moves keep their seconds, and the clock loses no time.
-  spec kept = (old @steps).filter(it => it.move != :act(action))
+  spec kept = without(old @steps, taking)
   claim if result {
     @steps == kept
       and identical(@script, old @script)
@@ -159,11 +161,26 @@ pub fn Run.untick(edit self, action: Id, now: Moment) -> Bool {
 
   claim if @watch is not :stopped and replayed(@script, kept) is not none { result }
 
-  others = @steps.filter(step => step.move != :act(action))
+  others = without(@steps, taking)
   if @watch is :stopped or not can_replay(@script, others) { return false }
   @steps = others
   @set_elapsed(@elapsed(now), now)
   true
+}
+
+// Another tab may have unticked an earlier taking, so its second has to match as well as its number.
+fn without(steps: [Step], taking: Taking) -> List<Step> {
+  var others = List<Step>(), time = 0
+  for step in steps {
+    if step.move == :act(taking.action) {
+      time += 1
+      if time == taking.time and step.at == taking.at { continue }
+    }
+
+    others.push(step)
+  }
+
+  others
 }
 
 // It's false of a run that was damaged in storage, or that a version with other rules saved.

@@ -3,7 +3,7 @@
 import json
 import random
 import ./debrief
-import ./drill { Drill, Move }
+import ./drill { Drill, Move, Taking }
 import ./plain_drill { PlainDrill, Turn }
 import ./run { Run }
 import ./script { Id, Script }
@@ -13,7 +13,7 @@ type Deed =
   | play(Move)
   | skip_lull
   | undo
-  | untick(action: Id)
+  | untick(action: Id, time: Int)
   | pause
   | resume
   | set_clock_back(Duration)
@@ -59,9 +59,14 @@ fn PlainSitting.undo(edit self) {
   @drill = replayed(@drill.script, @moves, @ms / 1000) else panic("Those moves were made before.")
 }
 
-fn PlainSitting.untick(edit self, action: Id) -> Bool {
+fn PlainSitting.untick(edit self, action: Id, time: Int) -> Bool {
   if @is_over { return false }
-  others = @moves.filter(it => it.1 != :act(action))
+  var others = copy @moves, positions = List<Int>()
+  for position, (_, move) in @moves {
+    if move == :act(action) { positions.push(position) }
+  }
+
+  if positions.get(time - 1) is some(position) { _ = others.remove(position) }
   @drill = replayed(@drill.script, others, @ms / 1000) else return false
   @moves = others
   true
@@ -83,7 +88,7 @@ fn some_deed(edit rng: random.Rng, plain: PlainDrill) -> Deed {
     59..=60 => :play(:note(if rng.below(2) == 0 { "Noted" } else { " " }))
     61..=70 => :skip_lull
     71..=80 => :undo
-    81..=86 => :untick(10 + rng.below(3))
+    81..=86 => :untick(10 + rng.below(3), 1 + rng.below(2))
     87..=89 => :pause
     90..=92 => :resume
     93..=96 => :set_clock_back(700ms * rng.below(100))
@@ -107,6 +112,8 @@ fn expect_same_drill(drill: Drill, plain: PlainDrill) {
   expect turns == plain.turns
   expect drill.responses.readings.map(it => (it.inject, Int(it.at), it.response_time()))
     == plain.heard.map(it => (it.inject, it.at, it.took))
+  expect drill.responses.readings.map(it => it.outcome is :awaited)
+    == plain.heard.map(it => it.is_open)
 }
 
 fn expect_same_debrief(drill: Drill, sitting: PlainSitting) {
@@ -161,7 +168,11 @@ fn expect_same_sitting(edit rng: random.Rng) {
         run.undo(wall)
         sitting.undo()
       }
-      :untick(action) => expect run.untick(action, wall) == sitting.untick(action)
+      :untick(action, nth) => {
+        shown = run.drill_at(run.time(wall)).takings(action).get(nth - 1)
+        taking = shown else Taking { action, time: nth, at: 0 }
+        expect run.untick(taking, wall) == sitting.untick(action, nth)
+      }
       :pause => {
         run.pause(wall)
         sitting.is_paused = true

@@ -1,7 +1,7 @@
 // A drill's log, told in sentences.
 import ./drill { Drill }
 import ./log { Entry }
-import ./responses { Reading }
+import ./script { Id }
 import ./seconds { Seconds, clock_text }
 import ./wording { state_text, title_of }
 
@@ -24,12 +24,8 @@ fn line_for(drill: Drill, entry: Entry) -> Line? {
   told: (Strand, Text) = match entry.event {
     :came_due(_) => return none
     :read_out(id) => (:news, title_of(script, id))
-    :acted(id) => (
-      :team,
-      title_of(script, id) + answers_text(drill, it => it.outcome == :answered(entry.at, id)),
-    )
-    :marked_answered(id) =>
-      (:team, "Something unscripted" + answers_text(drill, it => it.inject == id))
+    :acted(id, answered) => (:team, title_of(script, id) + answers_text(drill, answered))
+    :marked_answered(id) => (:team, "Something unscripted" + answers_text(drill, [id]))
     :happened(id) => (:system, title_of(script, id))
     :changed(state) => (:system, state_text(script, state))
     :averted(id, need) =>
@@ -51,9 +47,9 @@ fn line_for(drill: Drill, entry: Entry) -> Line? {
   Line { at: entry.at, strand: told.0, text: told.1 }
 }
 
-fn answers_text(drill: Drill, is_answered_here: fn(Reading) -> Bool) -> Text {
+fn answers_text(drill: Drill, answered: [Id]) -> Text {
   answers = drill.responses.readings
-    .filter(it => is_answered_here(it))
+    .filter(it => answered.has(it.inject))
     .filter_map(
       it => "“{title_of(drill.script, it.inject)}” in {clock_text(try it.response_time())}"
     )

@@ -1,4 +1,4 @@
-import ./small_outage { eventful_drill }
+import ./small_outage { alarm, eventful_drill, outage, roll_back }
 
 test "the story has every turn of a drill, in order" {
   expect tell(eventful_drill()).map(it => "{clock_text(it.at)} {it.strand.label}: {it.text}") == [
@@ -15,4 +15,15 @@ test "the story has every turn of a drill, in order" {
     "1:38 Backstage: Held “Thanks” from a swamped team",
     "1:40 Backstage: “Overflow” didn't happen (Payments: Up)",
   ]
+}
+
+test "of two takings in one second, only the first is credited with the answer" {
+  var script = copy outage
+  script.actions[0].times_at_most = 2
+
+  var drill = Drill(script)
+  drill.skip_to(10)
+  expect drill.read_out(alarm) and drill.act(roll_back) and drill.act(roll_back)
+  expect tell(drill).map(it => it.text)
+    == ["Alarm", "Roll back, which answered “Alarm” in 0:00", "Roll back"]
 }

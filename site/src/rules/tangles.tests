@@ -25,7 +25,7 @@ pub fn some_script(edit rng: random.Rng) -> Script {
   for n in 0..3 {
     starts_in_trouble = rng.below(2) == 0
     script.facts.push(Fact { id: n, name: "Fact", fine: "Up", trouble: "Down", starts_in_trouble })
-    script.actions.push(Action { id: 10 + n, title: "Action", sets: some_states(edit rng) })
+    script.actions.push(Action { id: 10 + n, title: "Action", sets: some_states(edit rng), times_at_most: 1 + rng.below(3) })
     script.consequences.push(Consequence {
       id: 20 + n,
       title: "Consequence",

@@ -13,6 +13,10 @@ pub fn title_of(script: Script, id: Id) -> Text {
   script.consequences.first_where(it => it.id == id)?.title else "Something deleted"
 }
 
+pub fn numbered(title: Str, time: Int) -> Text {
+  if time > 1 { "{title} ({time})" } else { title }
+}
+
 pub fn state_text(script: Script, state: State) -> Text {
   fact = script.facts.first_where(it => it.id == state.fact) else return "A deleted fact"
   "{fact.name}: {fact.words(state.is_trouble)}"

@@ -2,7 +2,7 @@
 import json { Json }
 import storage
 import widgets/toasts
-import ../rules/drill { Drill, Move }
+import ../rules/drill { Drill, Move, Taking }
 import ../rules/run { Run }
 import ../rules/script { Id, Script }
 import ../rules/wording { move_text }
@@ -121,6 +121,13 @@ pub fn forget(started_at: Moment) {
 
 pub fn play(move: Move) { _ = change((current, now) => current.play(move, now)) }
 
+// If another tab has just ticked the same box, that mustn't count as the team doing it again.
+pub fn tick_off(action: Id, nth: Int) {
+  _ = change(
+    (current, now) => current.times_taken(action) == nth - 1 and current.play(:act(action), now)
+  )
+}
+
 pub fn skip() { _ = change((current, now) => current.skip_lull(now)) }
 
 pub fn set_skips_lulls(is_on: Bool) { @skips_lulls = is_on }
@@ -139,8 +146,8 @@ pub fn undo() {
   _ = change((current, now) => current.undo(now))
 }
 
-pub fn untick(action: Id) {
-  if change((current, now) => current.untick(action, now)) == false {
+pub fn untick(taking: Taking) {
+  if change((current, now) => current.untick(taking, now)) == false {
     toasts.show("That action led to news that you've since used. Undo that first.")
   }
 }

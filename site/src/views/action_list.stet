@@ -1,7 +1,8 @@
 // The checklist of what the team has decided.
-import ../rules/drill { Drill }
+import ../rules/drill { Drill, Taking }
 import ../rules/script { Action, Purpose }
 import ../rules/seconds { clock_text }
+import ../rules/wording { numbered }
 import ../state/session
 
 pub view ActionList(drill: Drill) {
@@ -12,22 +13,48 @@ pub view ActionList(drill: Drill) {
       <div class="panel" role="group" aria-label={purpose.label}>
         <h3>{purpose.label}</h3>
         for action in drill.script.actions if action.purpose == purpose {
-          <ActionRow action={action} taken_at={drill.time_of(:acted(action.id))}/>
+          <ActionRow action={action} takings={drill.takings(action.id)}/>
         }
       </div>
     }
   </section>
 }
 
-view ActionRow(action: Action, taken_at: Int?) {
-  <label class="action" class.taken={taken_at is not none}>
+view ActionRow(action: Action, takings: [Taking]) {
+  boxes = max(1, takings.size)
+
+  <div class="takings">
+    // The boxes are replaced when one goes, so that a double click can't untick the next as well.
+    <div key={boxes}>
+      for time in 1..=boxes {
+        <Tick action={action} time={time} taking={takings.get(time - 1)}/>
+      }
+    </div>
+    if 0 < takings.size < action.times_at_most {
+      <button
+        class="small"
+        aria-label="Again: {action.title}"
+        on.click={session.tick_off(action.id, takings.size + 1)}
+      >
+        "Again"
+      </button>
+    }
+  </div>
+}
+
+view Tick(action: Action, time: Int, taking: Taking?) {
+  title = numbered(action.title, time)
+
+  <label class="action" class.taken={taking is not none}>
     <input
       type="checkbox"
-      aria-label={action.title}
-      checked={taken_at is not none}
-      on.change={if checked { session.play(:act(action.id)) } else { session.untick(action.id) }}
+      aria-label={title}
+      checked={taking is not none}
+      on.change={
+        if taking is some(it) { session.untick(it) } else { session.tick_off(action.id, time) }
+      }
     />
-    <span>{action.title}</span>
-    if taken_at is some(at) { <time>{clock_text(at)}</time> }
+    <span>{title}</span>
+    if taking is some(it) { <time>{clock_text(it.at)}</time> }
   </label>
 }
