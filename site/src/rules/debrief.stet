@@ -1,36 +1,39 @@
 // The figures that a debrief is made of.
 import ./drill { Drill }
+import ./log { Card }
 import ./responses { Reading }
-import ./script { Id, Inject, State }
-import ./wording { state_text, title_of }
+import ./script { Inject, State }
+import ./wording { numbered, state_text, title_of }
 
 pub data Span { from: Int, to: Int }
 
 pub type Fate = heard(Reading) | withdrawn(at: Int, need: State) | dropped(at: Int) | unread
 
-// An inject that came due, and what became of it.
-pub data Clue { inject: Inject, due_at: Int, fate: Fate = :unread }
+// One time that an inject came due, and what became of that card.
+pub data Clue { key card: Card, inject: Inject, due_at: Int, fate: Fate = :unread }
 
 pub data Summary { asked: Int, answered: Int, median: Int?, slowest: Reading?, never_heard: Int }
 
 // The clues in the order that they first came due.
 pub fn clues(drill: Drill) -> List<Clue> {
-  var found = Map<Id, Clue>()
+  var found = Map<Card, Clue>()
   for entry in drill.entries {
     match entry.event {
-      :came_due(id) => if not found.has(id) and drill.script.inject(id) is some(inject) {
-        found[id] = Clue { inject, due_at: entry.at }
+      :came_due(card) => if drill.script.inject(card.inject) is some(inject) {
+        found[card] = Clue { card, inject, due_at: entry.at }
       }
-      :withdrawn(id, need) => found[id].fate = :withdrawn(entry.at, need)
-      :dropped(id) => found[id].fate = :dropped(entry.at)
+      :withdrawn(card, need) => found[card].fate = :withdrawn(entry.at, need)
+      :dropped(card) => found[card].fate = :dropped(entry.at)
       else => {}
     }
   }
 
-  for reading in drill.responses.readings { found[reading.inject].fate = :heard(reading) }
+  for reading in drill.responses.readings { found[reading.card].fate = :heard(reading) }
 
   found.values()
 }
+
+pub fn Clue.title(self) -> Text { numbered(@inject.title, @card.time) }
 
 pub fn Clue.reading(self) -> Reading? {
   if @fate is :heard(reading) { reading } else { none }

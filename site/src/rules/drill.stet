@@ -1,6 +1,6 @@
 // A drill at one second: its facts, what's counting down, and what has happened so far.
 import ./facts { Facts }
-import ./log { Entry, Event }
+import ./log { Card, Entry, Event }
 import ./responses { Responses }
 import ./script { Consequence, Cue, Id, Inject, Script, State }
 import ./seconds { Seconds, max_seconds }
@@ -13,12 +13,15 @@ part passing_time
 // One of the times that the team took an action, which count from 1.
 pub data Taking { action: Id, time: Int, at: Seconds }
 
+// A card that was put off returns as the same card, and uses no time.
+pub data Countdown { due: Int, is_put_off: Bool = false }
+
 pub type Drill {
   pub readonly script: Script,
   pub readonly now: Seconds = 0,
   pub readonly facts: Facts,
-  // When each inject or consequence that has been cued will be due.
-  pub readonly timers: Map<Id, Int> = Map(),
+  // The injects and consequences that have been cued, and the cards that have been put off.
+  pub readonly timers: Map<Id, Countdown> = Map(),
   // How often each action has been taken, each consequence has happened and each inject has come
   // due.
   used: Map<Id, Int> = Map(),
@@ -53,7 +56,7 @@ pub type Drill {
 
 spec fn Drill.is_up_to_date(self) -> Bool {
   every it in @script.consequences {
-    if @timers.get(it.id) is some(due) { due > @now }
+    if @timers.get(it.id) is some(timer) { timer.due > @now }
   }
 }
 
@@ -117,6 +120,9 @@ pub fn Drill.times_used(self, id: Id) -> Int { @used.get(id) else 0 }
 
 pub fn Drill.has_times_left(self, id: Id) -> Bool { @times_used(id) < @script.limit(id) }
 
+// The inject's latest card, which is the only one that can be in the tray or put off.
+pub fn Drill.card(self, inject: Id) -> Card { Card { inject, time: @times_used(inject) } }
+
 fn Drill.use_time(edit self, id: Id) { @used[id] = @times_used(id) + 1 }
 
 // When this first happened, if it has.
@@ -150,11 +156,11 @@ spec fn follows_from(before: Facts, states: [State], later: Facts) -> Bool {
 
 fn Drill.start_timers(edit self, cue: Cue) {
   // A cue that comes again doesn't restart a countdown, or repeat what's used up.
-  claim every id, due in old @timers { @timers.get(id) == due }
-  claim every id, due in @timers {
+  claim every id, timer in old @timers { @timers.get(id) == timer }
+  claim every id, timer in @timers {
     if not (old @timers).has(id) {
       @has_times_left(id) and any it in @script.timings() {
-        it.0 == id and it.1.cue == cue and due == @now + it.1.delay
+        it.0 == id and it.1.cue == cue and timer == Countdown { due: @now + it.1.delay }
       }
     }
   }
@@ -166,7 +172,7 @@ fn Drill.start_timers(edit self, cue: Cue) {
 
   for (id, timing) in @script.timings() {
     if timing.cue == cue and @has_times_left(id) and not @timers.has(id) {
-      @timers[id] = @now + timing.delay
+      @timers[id] = Countdown { due: @now + timing.delay }
       @forestalled.swap_remove(id)
     }
   }

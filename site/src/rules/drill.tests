@@ -11,6 +11,8 @@ fn drill_at(second: Seconds) -> Drill {
   drill
 }
 
+fn first_card(inject: Id) -> Card { Card { inject, time: 1 } }
+
 fn on_offer(drill: Drill) -> List<Text> { drill.offered().map(it => it.title) }
 
 fn rolled_back_at(second: Seconds) -> List<(Int, Event)> {
@@ -121,7 +123,7 @@ test "a cue that comes again doesn't restart a countdown, or repeat its news" {
   var drill = Drill(script)
   drill.skip_to(500)
   expect drill.entries.filter(it => it.event is :came_due(_))
-    == [Entry { at: 35, event: :came_due(thanks) }]
+    == [Entry { at: 35, event: :came_due(first_card(thanks)) }]
 }
 
 test "a consequence that was averted happens if it's cued again, but then no more" {
@@ -253,8 +255,8 @@ test "a fix withdraws the news that's on offer, and the news that was still to c
   drill.skip_to(40)
   expect on_offer(drill).is_empty()
   expect drill.entries.filter(it => it.event is :withdrawn(_, _)) == [
-    Entry { at: 20, event: :withdrawn(alarm, trouble(payments)) },
-    Entry { at: 30, event: :withdrawn(complaint, trouble(payments)) },
+    Entry { at: 20, event: :withdrawn(first_card(alarm), trouble(payments)) },
+    Entry { at: 30, event: :withdrawn(first_card(complaint), trouble(payments)) },
   ]
 }
 

@@ -51,8 +51,7 @@ fn stretch(fact: Fact, is_trouble: Bool, from: Int, to: Int) -> Mark {
 }
 
 pub fn of_clues(drill: Drill) -> List<Lane> {
-  debrief.clues(drill)
-    .map(clue => Lane { title: clue.inject.title, marks: clue_marks(clue, drill.now) })
+  debrief.clues(drill).map(clue => Lane { title: clue.title(), marks: clue_marks(clue, drill.now) })
 }
 
 fn clue_marks(clue: Clue, end: Int) -> List<Mark> {

@@ -2,22 +2,31 @@
 import ./script { Id, State }
 import ./seconds { Seconds }
 
+// One of the times that an inject came due, which count from 1.
+pub data Card { inject: Id, time: Int }
+
 pub type Event =
-  | acted(action: Id, answered: List<Id>)
+  | acted(action: Id, answered: List<Card>)
   | happened(consequence: Id)
   | averted(consequence: Id, unmet: State)
   | changed(State)
-  | came_due(inject: Id)
-  | held_back(inject: Id)
-  | waiting(inject: Id, unmet: State)
-  | withdrawn(inject: Id, unmet: State)
-  | postponed(inject: Id)
-  | dropped(inject: Id)
-  | read_out(inject: Id)
-  | marked_answered(inject: Id)
-  | set_aside(inject: Id)
+  | came_due(card: Card)
+  | returned(card: Card)  // It had been put off for a minute.
+  | held_back(card: Card)
+  | waiting(card: Card, unmet: State)
+  | withdrawn(card: Card, unmet: State)
+  | postponed(card: Card)
+  | dropped(card: Card)
+  | read_out(card: Card)
+  | marked_answered(card: Card)
+  | set_aside(card: Card)
   | holding(Bool)
   | noted(Text)
   | skipped(to: Seconds)
+
+// The inject that this put in the tray.
+pub fn Event.arrival(self) -> Id? {
+  if self is :came_due(card) | :returned(card) { card.inject } else { none }
+}
 
 pub data Entry { at: Seconds, event: Event }

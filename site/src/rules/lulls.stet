@@ -13,7 +13,7 @@ fn Drill.sit_out_lull(self) -> Seconds? {
     patient.run_due()
     is_eventful = patient.entries[seen..].any(
       entry => entry.event is :happened(_)
-        or patient.tray.any(it => entry.event == :came_due(it.id) and patient.facts.allow(it.needs))
+        or patient.tray.any(it => entry.event.arrival() == it.id and patient.facts.allow(it.needs))
     )
     if is_eventful or not patient.offered().is_empty() { return patient.now }
   }
@@ -55,7 +55,8 @@ pub fn Drill.end_of_lull(self) -> Seconds? {
 fn Drill.ends_lull(self, event: Event) -> Bool {
   match event {
     :happened(_) => true
-    :came_due(id) => @tray.any(it => it.id == id and @facts.allow(it.needs))
+    :came_due(card) | :returned(card) =>
+      @tray.any(it => it.id == card.inject and @facts.allow(it.needs))
     else => false
   }
 }

@@ -16,7 +16,8 @@ pub type Move =
 pub fn Drill.play(edit self, move: Move) -> Bool {
   claim if not result { identical(self, old self) }
 
-  // A card on offer can always be read, an action taken until it's used up, and the clock sent forward.
+  // A card on offer can always be read, an action taken until it's used up, and the clock sent
+  // forward.
   claim match move {
     :read_out(id) => result == any it in (old self).offered() { it.id == id }
     :act(id) =>
@@ -41,12 +42,12 @@ pub fn Drill.play(edit self, move: Move) -> Bool {
     == old @responses.readings.size + if result and move is :read_out(_) { 1 } else { 0 }
   claim every i, reading in @responses.readings {
     if (old @responses.readings).get(i) is some(before) {
-      reading.inject == before.inject
+      reading.card == before.card
         and if reading.outcome is :answered(at, by) and before.outcome is not :answered(_, _) {
-          at == @now and move == answering_move(reading.inject, by)
+          at == @now and move == answering_move(reading.card.inject, by)
         }
     } else {
-      move == :read_out(reading.inject)
+      move == :read_out(reading.card.inject)
         and reading.at == @now
         and reading.outcome is not :answered(_, _)
     }

@@ -59,7 +59,7 @@ pub fn Drill.read_out(edit self, id: Id) -> Bool {
   // Its stopwatch starts now, and the others are left alone.
   claim if result {
     @responses.readings.last() is some(reading)
-      and reading.inject == id
+      and reading.card == (old self).card(id)
       and reading.at == old @now
       and @script.injects.any(it => it.id == id and it.answers == reading.answers)
       and @responses.readings == old @responses.readings + [reading]
@@ -70,8 +70,8 @@ pub fn Drill.read_out(edit self, id: Id) -> Bool {
   inject = @offered().first_where(it => it.id == id) else return false
   @tray.retain(it => it.id != id)
   is_dealt_with = @forestalled.has(id) or inject.answers.any(it => not @has_times_left(it))
-  @responses.begin(id, inject.answers, is_dealt_with, @now)
-  @record(:read_out(id))
+  @responses.begin(@card(id), inject.answers, is_dealt_with, @now)
+  @record(:read_out(@card(id)))
   @start_timers(:reading(id))
   @settle()
   true
@@ -80,35 +80,36 @@ pub fn Drill.read_out(edit self, id: Id) -> Bool {
 // The inject comes due again in a minute, and has to face the facts as they are then.
 pub fn Drill.postpone(edit self, id: Id) -> Bool {
   if not @take_from_tray(id) { return false }
-  @timers[id] = @now + postponement
-  @record(:postponed(id))
+  @timers[id] = Countdown { due: @now + postponement, is_put_off: true }
+  @record(:postponed(@card(id)))
   true
 }
 
 pub fn Drill.drop(edit self, id: Id) -> Bool {
   if not @take_from_tray(id) { return false }
-  @record(:dropped(id))
+  @record(:dropped(@card(id)))
   true
 }
 
 // This is for a response that the script didn't foresee.
 pub fn Drill.mark_answered(edit self, id: Id) -> Bool {
   // It's timed from the reading, as an action's answer is.
-  claim result == any it in old @responses.readings { it.inject == id and it.outcome is :awaited }
+  claim result
+    == any it in old @responses.readings { it.card.inject == id and it.outcome is :awaited }
   claim if result {
     any i, before in old @responses.readings {
-      before.inject == id and @responses.readings[i].response_time() == @now - before.at
+      before.card.inject == id and @responses.readings[i].response_time() == @now - before.at
     }
   }
 
-  if not @responses.close(id, :answered(@now, none)) { return false }
-  @record(:marked_answered(id))
+  card = @responses.close(id, :answered(@now, none)) else return false
+  @record(:marked_answered(card))
   true
 }
 
 pub fn Drill.set_aside(edit self, id: Id) -> Bool {
-  if not @responses.close(id, :set_aside) { return false }
-  @record(:set_aside(id))
+  card = @responses.close(id, :set_aside) else return false
+  @record(:set_aside(card))
   true
 }
 
@@ -134,7 +135,7 @@ fn Drill.fill_tray(edit self) {
   // Just the injects whose countdowns have run out join the tray.
   claim @tray
     == old @tray
-      + @script.injects.filter(it => (old @timers).get(it.id) is some(due) and due <= @now)
+      + @script.injects.filter(it => (old @timers).get(it.id) is some(timer) and timer.due <= @now)
   claim every inject in @script.injects { not @is_due(inject.id) }
   claim identical(@facts, old @facts) and withdraws_only_untrue_news(old self, self)
 
@@ -143,14 +144,18 @@ fn Drill.fill_tray(edit self) {
     // Only the injects that are still to be moved are overdue.
     invariant every it in @script.injects { not @is_due(it.id) or arrivals[at..].has(it) }
 
-    @timers.swap_remove(inject.id)
-    @use_time(inject.id)
-    @record(:came_due(inject.id))
+    if @timers.swap_remove(inject.id) is some(timer) and not timer.is_put_off {
+      @use_time(inject.id)
+      @record(:came_due(@card(inject.id)))
+    } else {
+      @record(:returned(@card(inject.id)))
+    }
+
     @tray.push(inject)
   }
 }
 
-// Withdraws what's untrue and won't wait, and records the first time that each inject is kept back.
+// Withdraws what's untrue and won't wait, and records the first time that each card is kept back.
 fn Drill.review_tray(edit self) {
   claim every inject in @tray { inject.waits or @facts.allow(inject.needs) }
   claim withdraws_only_untrue_news(old self, self)
@@ -170,11 +175,11 @@ fn Drill.review_tray(edit self) {
 
     match @standing(inject) {
       :offered => {}
-      :held_back => @record_once(:held_back(inject.id))
-      :untrue(need) if inject.waits => @record_once(:waiting(inject.id, need))
+      :held_back => @record_once(:held_back(@card(inject.id)))
+      :untrue(need) if inject.waits => @record_once(:waiting(@card(inject.id), need))
       :untrue(need) => {
         @tray.retain(it => it.id != inject.id)
-        @record(:withdrawn(inject.id, need))
+        @record(:withdrawn(@card(inject.id), need))
       }
     }
   }

@@ -37,12 +37,12 @@ fn Drill.next_stop(self, end: Seconds) -> Seconds {
   claim @now < result <= end
   claim every second in @now + 1..result { not @has_due(second) }
 
-  max(@now + 1, min(@timers.values().min() else end, end))
+  max(@now + 1, min(@timers.values().map(it => it.due).min() else end, end))
 }
 
-fn Drill.has_due(self, second: Int) -> Bool { @timers.any((_, due) => due <= second) }
+fn Drill.has_due(self, second: Int) -> Bool { @timers.any((_, timer) => timer.due <= second) }
 
-fn Drill.is_due(self, id: Id) -> Bool { @timers.get(id) is some(due) and due <= @now }
+fn Drill.is_due(self, id: Id) -> Bool { @timers.get(id) is some(timer) and timer.due <= @now }
 
 fn Drill.run_due(edit self) {
   claim @now == old @now and identical(@responses, old @responses)

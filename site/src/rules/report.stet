@@ -36,7 +36,7 @@ fn clue_row(drill: Drill, clue: Clue) -> Text {
   if skipped > 0 { response += " ({clock_text(skipped)} skipped)" }
 
   cells = [
-    escaped(clue.inject.title),
+    escaped(clue.title()),
     clock_text(clue.due_at),
     clock_text_or_dash(reading.map(it => Int(it.at))),
     response,

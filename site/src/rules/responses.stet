@@ -1,5 +1,6 @@
 // When each clue was read out, and how long the team then took. Nothing here is told when a clue
 // was due, so no response can be timed from that.
+import ./log { Card }
 import ./script { Id }
 import ./seconds { Seconds }
 
@@ -11,7 +12,7 @@ pub type Outcome =
   // There's no action if the facilitator marked it as answered herself.
   | answered(at: Seconds, action: Id?)
 
-pub data Reading { key inject: Id, at: Seconds, answers: List<Id>, outcome: Outcome }
+pub data Reading { key card: Card, at: Seconds, answers: List<Id>, outcome: Outcome }
 
 pub fn Reading.is_unanswered(self) -> Bool { @outcome is :awaited | :set_aside }
 
@@ -27,11 +28,11 @@ pub fn Responses.new() -> Responses { Responses {} }
 pub fn Responses.awaited(self) -> List<Reading> { @readings.filter(it => it.outcome is :awaited) }
 
 // The clues that this action would answer now.
-pub fn Responses.answered_by(self, action: Id) -> List<Id> {
-  @readings.filter(it => it.is_unanswered() and it.answers.has(action)).map(it => it.inject)
+pub fn Responses.answered_by(self, action: Id) -> List<Card> {
+  @readings.filter(it => it.is_unanswered() and it.answers.has(action)).map(it => it.card)
 }
 
-pub fn Responses.begin(edit self, inject: Id, answers: [Id], is_dealt_with: Bool, now: Seconds) {
+pub fn Responses.begin(edit self, card: Card, answers: [Id], is_dealt_with: Bool, now: Seconds) {
   // The team is waited on just when there's an answer to give, and they haven't given one.
   claim @readings.last() is some(reading)
     and reading.answers == answers
@@ -45,7 +46,7 @@ pub fn Responses.begin(edit self, inject: Id, answers: [Id], is_dealt_with: Bool
     :awaited
   }
 
-  @readings.push(Reading { inject, at: now, answers, outcome })
+  @readings.push(Reading { card, at: now, answers, outcome })
 }
 
 pub fn Responses.answer_by_action(edit self, action: Id, now: Seconds) {
@@ -66,15 +67,14 @@ pub fn Responses.answer_by_action(edit self, action: Id, now: Seconds) {
   }
 }
 
-// Returns false unless that clue is awaiting an answer.
-pub fn Responses.close(edit self, inject: Id, outcome: Outcome) -> Bool {
+// Returns the clue's card, or none unless it's awaiting an answer.
+pub fn Responses.close(edit self, inject: Id, outcome: Outcome) -> Card? {
   claim @readings.size == old @readings.size
   claim every i, before in old @readings {
     @readings[i].at == before.at and (before.outcome is :awaited or @readings[i] == before)
   }
 
-  position =
-    @readings.find_where(it => it.inject == inject and it.outcome is :awaited) else return false
+  position = try @readings.find_where(it => it.card.inject == inject and it.outcome is :awaited)
   @readings[position].outcome = outcome
-  true
+  @readings[position].card
 }

@@ -168,7 +168,8 @@ pub fn Run.untick(edit self, taking: Taking, now: Moment) -> Bool {
   true
 }
 
-// Another tab may have unticked an earlier taking, so its second has to match as well as its number.
+// Another tab may have unticked an earlier taking, so its second has to match as well as its
+// number.
 fn without(steps: [Step], taking: Taking) -> List<Step> {
   var others = List<Step>(), time = 0
   for step in steps {

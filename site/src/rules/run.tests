@@ -59,7 +59,8 @@ test "an action can't be unticked once the run has stopped" {
   var run = Run(outage, wall(0))
   expect run.play(:act(roll_back), wall(20))
   run.stop(wall(30))
-  expect not run.untick(Taking { action: roll_back, time: 1, at: 20 }, wall(31)) and run.steps.size == 1
+  expect not run.untick(Taking { action: roll_back, time: 1, at: 20 }, wall(31))
+    and run.steps.size == 1
 }
 
 test "an untick takes back just its own taking, even of two in one second" {

@@ -110,7 +110,7 @@ fn expect_same_drill(drill: Drill, plain: PlainDrill) {
   })
 
   expect turns == plain.turns
-  expect drill.responses.readings.map(it => (it.inject, Int(it.at), it.response_time()))
+  expect drill.responses.readings.map(it => (it.card.inject, Int(it.at), it.response_time()))
     == plain.heard.map(it => (it.inject, it.at, it.took))
   expect drill.responses.readings.map(it => it.outcome is :awaited)
     == plain.heard.map(it => it.is_open)

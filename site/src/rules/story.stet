@@ -1,9 +1,8 @@
 // A drill's log, told in sentences.
 import ./drill { Drill }
-import ./log { Entry }
-import ./script { Id }
+import ./log { Card, Entry }
 import ./seconds { Seconds, clock_text }
-import ./wording { state_text, title_of }
+import ./wording { card_title, state_text, title_of }
 
 pub table Strand | label: Str {
   news           | "News"
@@ -22,22 +21,22 @@ pub fn tell(drill: Drill) -> List<Line> {
 fn line_for(drill: Drill, entry: Entry) -> Line? {
   script = drill.script
   told: (Strand, Text) = match entry.event {
-    :came_due(_) => return none
-    :read_out(id) => (:news, title_of(script, id))
+    :came_due(_) | :returned(_) => return none
+    :read_out(card) => (:news, card_title(script, card))
     :acted(id, answered) => (:team, title_of(script, id) + answers_text(drill, answered))
-    :marked_answered(id) => (:team, "Something unscripted" + answers_text(drill, [id]))
+    :marked_answered(card) => (:team, "Something unscripted" + answers_text(drill, [card]))
     :happened(id) => (:system, title_of(script, id))
     :changed(state) => (:system, state_text(script, state))
     :averted(id, need) =>
       (:backstage, "“{title_of(script, id)}” didn't happen ({state_text(script, need.opposite())})")
-    :withdrawn(id, need) =>
-      (:backstage, "Withdrew “{title_of(script, id)}” ({state_text(script, need.opposite())})")
-    :waiting(id, need) =>
-      (:backstage, "Delayed “{title_of(script, id)}” ({state_text(script, need.opposite())})")
-    :held_back(id) => (:backstage, "Held “{title_of(script, id)}” from a swamped team")
-    :postponed(id) => (:backstage, "Put off “{title_of(script, id)}” for a minute")
-    :dropped(id) => (:backstage, "Dropped “{title_of(script, id)}”")
-    :set_aside(id) => (:backstage, "Set aside “{title_of(script, id)}”")
+    :withdrawn(card, need) =>
+      (:backstage, "Withdrew “{card_title(script, card)}” ({state_text(script, need.opposite())})")
+    :waiting(card, need) =>
+      (:backstage, "Delayed “{card_title(script, card)}” ({state_text(script, need.opposite())})")
+    :held_back(card) => (:backstage, "Held “{card_title(script, card)}” from a swamped team")
+    :postponed(card) => (:backstage, "Put off “{card_title(script, card)}” for a minute")
+    :dropped(card) => (:backstage, "Dropped “{card_title(script, card)}”")
+    :set_aside(card) => (:backstage, "Set aside “{card_title(script, card)}”")
     :holding(true) => (:backstage, "Began to hold the news")
     :holding(false) => (:backstage, "Stopped holding the news")
     :skipped(to) => (:backstage, "Skipped to {clock_text(to)}")
@@ -47,11 +46,11 @@ fn line_for(drill: Drill, entry: Entry) -> Line? {
   Line { at: entry.at, strand: told.0, text: told.1 }
 }
 
-fn answers_text(drill: Drill, answered: [Id]) -> Text {
+fn answers_text(drill: Drill, answered: [Card]) -> Text {
   answers = drill.responses.readings
-    .filter(it => answered.has(it.inject))
+    .filter(it => answered.has(it.card))
     .filter_map(
-      it => "“{title_of(drill.script, it.inject)}” in {clock_text(try it.response_time())}"
+      it => "“{card_title(drill.script, it.card)}” in {clock_text(try it.response_time())}"
     )
   if answers.is_empty() { "" } else { ", which answered {answers.join(" and ")}" }
 }

@@ -25,7 +25,13 @@ pub fn some_script(edit rng: random.Rng) -> Script {
   for n in 0..3 {
     starts_in_trouble = rng.below(2) == 0
     script.facts.push(Fact { id: n, name: "Fact", fine: "Up", trouble: "Down", starts_in_trouble })
-    script.actions.push(Action { id: 10 + n, title: "Action", sets: some_states(edit rng), times_at_most: 1 + rng.below(3) })
+    script.actions.push(Action {
+      id: 10 + n,
+      title: "Action",
+      sets: some_states(edit rng),
+      times_at_most: 1 + rng.below(3),
+    })
+
     script.consequences.push(Consequence {
       id: 20 + n,
       title: "Consequence",
@@ -68,8 +74,10 @@ pub fn expect_only_true_news(drill: Drill) {
   var is_trouble = drill.script.facts.map(it => it.starts_in_trouble)
   for entry in drill.entries {
     if entry.event is :changed(state) { is_trouble[state.fact] = state.is_trouble }
-    if entry.event is :read_out(id) {
-      expect drill.script.injects[id - 30].needs.all(it => is_trouble[it.fact] == it.is_trouble)
+    if entry.event is :read_out(card) {
+      expect drill.script.injects[card.inject - 30].needs.all(
+        it => is_trouble[it.fact] == it.is_trouble
+      )
     }
   }
 }

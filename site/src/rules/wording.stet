@@ -1,5 +1,6 @@
 // Puts the parts of a script into words.
 import ./drill { Move }
+import ./log { Card }
 import ./script { Cue, Id, Script, State, Timing }
 import ./seconds { clock_text }
 
@@ -15,6 +16,10 @@ pub fn title_of(script: Script, id: Id) -> Text {
 
 pub fn numbered(title: Str, time: Int) -> Text {
   if time > 1 { "{title} ({time})" } else { title }
+}
+
+pub fn card_title(script: Script, card: Card) -> Text {
+  numbered(title_of(script, card.inject), card.time)
 }
 
 pub fn state_text(script: Script, state: State) -> Text {

@@ -20,8 +20,8 @@ ClueRow is fields.Fields
 fn row_for(drill: Drill, clue: Clue) -> ClueRow {
   reading = clue.reading()
   ClueRow {
-    id: "{clue.inject.id}",
-    title: clue.inject.title,
+    id: "{clue.card.inject} {clue.card.time}",
+    title: clue.title(),
     due: clue.due_at,
     read_at: reading.map(it => Int(it.at)),
     response: reading?.response_time(),

@@ -5,7 +5,7 @@ import ../rules/drill { Drill }
 import ../rules/run { Run }
 import ../rules/seconds { clock_text, clock_text_or_dash }
 import ../rules/story
-import ../rules/wording { title_of }
+import ../rules/wording { card_title }
 import ./clue_table { ClueTable }
 import ./debrief_tools { DebriefTools }
 import ./parts { DamageWarning }
@@ -67,7 +67,7 @@ view Figures(drill: Drill) {
     <div>
       <dt>"Slowest response"</dt>
       <dd>{clock_text_or_dash(summary.slowest?.response_time())}</dd>
-      if summary.slowest is some(slowest) { <dd>{title_of(drill.script, slowest.inject)}</dd> }
+      if summary.slowest is some(slowest) { <dd>{card_title(drill.script, slowest.card)}</dd> }
     </div>
     <div>
       <dt>"Never heard"</dt>

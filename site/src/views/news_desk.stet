@@ -4,6 +4,7 @@ import ../rules/drill { Drill }
 import ../rules/outlook { KeptBack }
 import ../rules/script { Inject }
 import ../rules/seconds { clock_text }
+import ../rules/wording { numbered }
 import ../state/session
 import ./open_clues { OpenClues }
 import ./parts { CueCard }
@@ -12,7 +13,9 @@ pub view NewsDesk(drill: Drill) {
   <section>
     <h2 class="eyebrow">"Read out now"</h2>
     <div class="offered" tabindex="-1" aria-live="polite">
-      for inject in drill.offered() { <Offer inject={inject}/> }
+      for inject in drill.offered() key drill.card(inject.id) {
+        <Offer inject={inject} title={numbered(inject.title, drill.card(inject.id).time)}/>
+      }
     </div>
     if drill.offered().is_empty() { <Lull drill={drill}/> }
   </section>
@@ -20,33 +23,29 @@ pub view NewsDesk(drill: Drill) {
   <OpenClues drill={drill}/>
 }
 
-view Offer(inject: Inject) {
+view Offer(inject: Inject, title: Str) {
   <CueCard inject={inject}>
     <p class="hint">
-      <strong class="title">{inject.title}</strong>
+      <strong class="title">{title}</strong>
       if inject.is_urgent { <span class="badge danger">"Urgent"</span> }
       {inject.hint}
     </p>
     <footer class="row">
       <button
         class="primary"
-        aria-label="I've read it out: {inject.title}"
+        aria-label="I've read it out: {title}"
         on.click={session.play(:read_out(inject.id))}
       >
         <Icon name={icons.check}/>"I've read it out"
       </button>
       <button
         class="ghost"
-        aria-label="In a minute: {inject.title}"
+        aria-label="In a minute: {title}"
         on.click={session.play(:postpone(inject.id))}
       >
         "In a minute"
       </button>
-      <button
-        class="ghost"
-        aria-label="Drop: {inject.title}"
-        on.click={session.play(:drop(inject.id))}
-      >
+      <button class="ghost" aria-label="Drop: {title}" on.click={session.play(:drop(inject.id))}>
         "Drop"
       </button>
     </footer>

@@ -3,7 +3,7 @@ import locale
 import ../rules/drill { Drill }
 import ../rules/responses { Reading }
 import ../rules/seconds { clock_text }
-import ../rules/wording { title_of }
+import ../rules/wording { numbered, title_of }
 import ../state/session
 import ./parts { ChannelIcon }
 
@@ -18,13 +18,14 @@ pub view OpenClues(drill: Drill) {
 }
 
 view OpenClue(drill: Drill, reading: Reading) {
-  inject = drill.script.inject(reading.inject) else return
+  inject = drill.script.inject(reading.card.inject) else return
+  title = numbered(inject.title, reading.card.time)
   answers = reading.answers.map(it => "“{title_of(drill.script, it)}”")
 
   <article class="panel open-clue channel-{inject.channel.name}">
     <header class="row">
       <ChannelIcon channel={inject.channel}/>
-      <strong>{inject.title}</strong>
+      <strong>{title}</strong>
       <span class="muted end">"Read at {clock_text(reading.at)}"</span>
       <time class="stopwatch">{clock_text(drill.now - reading.at)}</time>
     </header>
@@ -33,14 +34,14 @@ view OpenClue(drill: Drill, reading: Reading) {
       <small>"Stops at {locale.list(answers, :disjunction)}"</small>
       <button
         class="small"
-        aria-label="Answered: {inject.title}"
+        aria-label="Answered: {title}"
         on.click={session.play(:mark_answered(inject.id))}
       >
         "Answered"
       </button>
       <button
         class="small ghost"
-        aria-label="Set aside: {inject.title}"
+        aria-label="Set aside: {title}"
         on.click={session.play(:set_aside(inject.id))}
       >
         "Set aside"

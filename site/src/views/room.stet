@@ -27,7 +27,7 @@ view Heard(drill: Drill) {
   if drill.responses.readings.is_empty() { <p class="briefing">"All quiet, so far."</p> }
   <div class="heard">
     for reading in drill.responses.readings.reversed() {
-      inject = drill.script.inject(reading.inject) else continue
+      inject = drill.script.inject(reading.card.inject) else continue
       <div>
         <CueCard inject={inject}><time class="muted">{clock_text(reading.at)}</time></CueCard>
       </div>

@@ -32,9 +32,9 @@ pub view Forecast(script: Script) {
     <div class="lane news">
       <h3>"The news"</h3>
       <div class="track">
-        for clue in debrief.clues(@drill) key clue.inject.id {
+        for clue in debrief.clues(@drill) {
           reading = clue.reading() else continue
-          description = "{clock_text(reading.at)} {clue.inject.title}"
+          description = "{clock_text(reading.at)} {clue.title()}"
           <span
             class="pin channel-{clue.inject.channel.name}"
             role="img"
