@@ -1,7 +1,7 @@
 // A drill at one second: its facts, what's counting down, and what has happened so far.
 import ./facts { Facts }
 import ./log { Card, Entry, Event }
-import ./responses { Responses }
+import ./responses { Reading, Responses }
 import ./script { Consequence, Cue, Id, Inject, Script, State }
 import ./seconds { Seconds, max_seconds }
 
@@ -27,7 +27,8 @@ pub type Drill {
   used: Map<Id, Int> = Map(),
   // The injects that are due, and haven't been read out or put aside.
   pub readonly tray: List<Inject> = [],
-  // The injects for which the team has taken an answer since they were last cued.
+  // The injects for which the team has taken an answer since they were last cued, other than one
+  // that went to an earlier reading.
   forestalled: Set<Id> = Set(),
   pub readonly responses: Responses = Responses(),
   pub readonly is_holding: Bool = false,
@@ -90,8 +91,9 @@ pub fn Drill.act(edit self, id: Id) -> Bool {
   action = @script.actions.first_where(it => it.id == id) else return false
   if not @has_times_left(id) { return false }
   @use_time(id)
-  @record(:acted(id, @responses.answered_by(id)))
-  @forestall(id)
+  answered = @responses.answered_by(id)
+  @record(:acted(id, answered))
+  @forestall(id, answered)
   @responses.answer_by_action(id, @now)
   @change_facts(action.sets)
   @start_timers(:action(id))
@@ -99,9 +101,11 @@ pub fn Drill.act(edit self, id: Id) -> Bool {
   true
 }
 
-fn Drill.forestall(edit self, action: Id) {
+fn Drill.forestall(edit self, action: Id, answered: [Card]) {
   for inject in @script.injects {
-    if inject.answers.has(action) { @forestalled.add(inject.id) }
+    if inject.answers.has(action) and not answered.any(it => it.inject == inject.id) {
+      @forestalled.add(inject.id)
+    }
   }
 }
 
@@ -155,27 +159,33 @@ spec fn follows_from(before: Facts, states: [State], later: Facts) -> Bool {
 }
 
 fn Drill.start_timers(edit self, cue: Cue) {
-  // A cue that comes again doesn't restart a countdown, or repeat what's used up.
+  // A cue doesn't restart a countdown, repeat what's used up or deal a card that's still in the
+  // tray.
   claim every id, timer in old @timers { @timers.get(id) == timer }
   claim every id, timer in @timers {
     if not (old @timers).has(id) {
-      @has_times_left(id) and any it in @script.timings() {
+      @has_times_left(id) and not @tray.any(it => it.id == id) and any it in @script.timings() {
         it.0 == id and it.1.cue == cue and timer == Countdown { due: @now + it.1.delay }
       }
     }
   }
 
   // All else that it cues is counting down.
-  claim every it in @script.timings() {
-    if it.1.cue == cue and @has_times_left(it.0) { @timers.has(it.0) }
+  claim every (id, timing) in @script.timings() {
+    if timing.cue == cue and @has_times_left(id) and not @tray.any(it => it.id == id) {
+      @timers.has(id)
+    }
   }
 
   for (id, timing) in @script.timings() {
-    if timing.cue == cue and @has_times_left(id) and not @timers.has(id) {
-      @timers[id] = Countdown { due: @now + timing.delay }
-      @forestalled.swap_remove(id)
-    }
+    if timing.cue == cue { @start_timer(id, timing.delay) }
   }
+}
+
+fn Drill.start_timer(edit self, id: Id, delay: Seconds) {
+  if @timers.has(id) or @tray.any(it => it.id == id) or not @has_times_left(id) { return }
+  @timers[id] = Countdown { due: @now + delay }
+  @forestalled.swap_remove(id)
 }
 
 fn Drill.record(edit self, event: Event) { @entries.push(Entry { at: @now, event }) }

@@ -306,7 +306,7 @@ test "a response is timed from the reading to the first action that answers it" 
   drill.skip_to(42)
   expect drill.act(roll_back)
   drill.skip_to(50)
-  expect drill.act(switch_over) and not drill.mark_answered(alarm)
+  expect drill.act(switch_over) and not drill.mark_answered(alarm, 1)
   expect response_times(drill) == [17]
 }
 
@@ -348,8 +348,8 @@ test "unanswered clues swamp the team, until one is answered or set aside" {
   expect drill.read_out(alarm) and on_offer(drill).is_empty()
   expect match each(0..3) {
     0 => drill.act(roll_back)
-    1 => drill.mark_answered(alarm)
-    else => drill.set_aside(alarm)
+    1 => drill.mark_answered(alarm, 1)
+    else => drill.set_aside(alarm, 1)
   }
 
   expect on_offer(drill) == ["Complaint"]
@@ -357,7 +357,7 @@ test "unanswered clues swamp the team, until one is answered or set aside" {
 
 test "a clue that was set aside can still be answered" {
   var drill = drill_at(10)
-  expect drill.read_out(alarm) and drill.set_aside(alarm)
+  expect drill.read_out(alarm) and drill.set_aside(alarm, 1)
   drill.skip_to(70)
   expect drill.act(roll_back) and response_times(drill) == [60]
 }

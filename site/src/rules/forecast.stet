@@ -12,7 +12,7 @@ pub fn if_nobody_acts(script: Script) -> Drill {
   loop {
     while drill.offered().first()?.id is some(id) {
       _ = drill.read_out(id)
-      _ = drill.set_aside(id)
+      if drill.responses.awaited().last() is some(open) { _ = drill.set_aside(id, open.nth) }
     }
 
     drill.skip_to(drill.end_of_lull() else break)

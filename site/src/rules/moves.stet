@@ -1,6 +1,9 @@
 // All that the facilitator can do to a drill.
 part of drill
 
+pub type Repeat = Int where it >= 2
+
+// Moves are saved. Those for an inject's first reading were there before it could have a second.
 pub type Move =
   | act(action: Id)
   | read_out(inject: Id)
@@ -11,6 +14,18 @@ pub type Move =
   | hold_news(Bool)
   | note(Text)
   | skip(to: Seconds)
+  | mark_repeat_answered(inject: Id, nth: Repeat)
+  | set_repeat_aside(inject: Id, nth: Repeat)
+
+pub fn marking_answered(reading: Reading) -> Move {
+  inject = reading.card.inject
+  if reading.nth > 1 { :mark_repeat_answered(inject, reading.nth) } else { :mark_answered(inject) }
+}
+
+pub fn setting_aside(reading: Reading) -> Move {
+  inject = reading.card.inject
+  if reading.nth > 1 { :set_repeat_aside(inject, reading.nth) } else { :set_aside(inject) }
+}
 
 // Returns false if the move doesn't apply to the drill as it now stands.
 pub fn Drill.play(edit self, move: Move) -> Bool {
@@ -43,8 +58,9 @@ pub fn Drill.play(edit self, move: Move) -> Bool {
   claim every i, reading in @responses.readings {
     if (old @responses.readings).get(i) is some(before) {
       reading.card == before.card
+        and reading.nth == before.nth
         and if reading.outcome is :answered(at, by) and before.outcome is not :answered(_, _) {
-          at == @now and move == answering_move(reading.card.inject, by)
+          at == @now and move == answering_move(reading, by)
         }
     } else {
       move == :read_out(reading.card.inject)
@@ -58,16 +74,18 @@ pub fn Drill.play(edit self, move: Move) -> Bool {
     :read_out(id) => @read_out(id)
     :postpone(id) => @postpone(id)
     :drop(id) => @drop(id)
-    :mark_answered(id) => @mark_answered(id)
-    :set_aside(id) => @set_aside(id)
+    :mark_answered(id) => @mark_answered(id, 1)
+    :mark_repeat_answered(id, nth) => @mark_answered(id, nth)
+    :set_aside(id) => @set_aside(id, 1)
+    :set_repeat_aside(id, nth) => @set_aside(id, nth)
     :hold_news(is_holding) => @hold_news(is_holding)
     :note(text) => @note(text)
     :skip(to) => @skip(to)
   }
 }
 
-pub spec fn answering_move(inject: Id, action: Id?) -> Move {
-  if action is some(id) { :act(id) } else { :mark_answered(inject) }
+pub spec fn answering_move(reading: Reading, action: Id?) -> Move {
+  if action is some(id) { :act(id) } else { marking_answered(reading) }
 }
 
 fn Drill.note(edit self, text: Str) -> Bool {

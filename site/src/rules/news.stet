@@ -92,23 +92,27 @@ pub fn Drill.drop(edit self, id: Id) -> Bool {
 }
 
 // This is for a response that the script didn't foresee.
-pub fn Drill.mark_answered(edit self, id: Id) -> Bool {
+pub fn Drill.mark_answered(edit self, id: Id, nth: Int) -> Bool {
   // It's timed from the reading, as an action's answer is.
-  claim result
-    == any it in old @responses.readings { it.card.inject == id and it.outcome is :awaited }
+  claim result == any it in old @responses.readings {
+    it.card.inject == id and it.nth == nth and it.outcome is :awaited
+  }
+
   claim if result {
     any i, before in old @responses.readings {
-      before.card.inject == id and @responses.readings[i].response_time() == @now - before.at
+      before.card.inject == id
+        and before.nth == nth
+        and @responses.readings[i].response_time() == @now - before.at
     }
   }
 
-  card = @responses.close(id, :answered(@now, none)) else return false
+  card = @responses.close(id, nth, :answered(@now, none)) else return false
   @record(:marked_answered(card))
   true
 }
 
-pub fn Drill.set_aside(edit self, id: Id) -> Bool {
-  card = @responses.close(id, :set_aside) else return false
+pub fn Drill.set_aside(edit self, id: Id, nth: Int) -> Bool {
+  card = @responses.close(id, nth, :set_aside) else return false
   @record(:set_aside(card))
   true
 }

@@ -3,11 +3,18 @@
 import ./drill { Move }
 import ./script { Cue, Id, Inject, Script, State }
 
-pub data Heard { inject: Id, at: Int, is_open: Bool, can_be_answered: Bool, took: Int? = none }
+pub data Heard {
+  inject: Id,
+  time: Int,
+  at: Int,
+  is_open: Bool,
+  can_be_answered: Bool,
+  took: Int? = none,
+}
 
 pub data Turn { at: Int, consequence: Id, has_happened: Bool }
 
-pub type Past = cued(inject: Id) | took(action: Id)
+pub type Past = cued(inject: Id) | took(action: Id, answered: List<Id>)
 
 pub data PlainDrill {
   script: Script,
@@ -17,7 +24,9 @@ pub data PlainDrill {
   // An id is here once for each time that it has used.
   spent: List<Id> = [],
   pile: List<Inject> = [],
-  first_due: Map<Id, Int> = Map(),
+  put_off: List<Id> = [],
+  // Each card's inject, its number, and when it first came due.
+  dealt: List<(Id, Int, Int)> = [],
   heard: List<Heard> = [],
   turns: List<Turn> = [],
   history: List<Past> = [],
@@ -65,12 +74,16 @@ pub fn PlainDrill.play(edit self, move: Move) -> Bool {
       action = @script.actions.first_where(it => it.id == id) else return false
       if @is_used_up(id) { return false }
       @spent.push(id)
-      @history.push(:took(id))
+      var answered = List<Id>()
       for edit heard in @heard {
         is_named = @script.injects.any(it => it.id == heard.inject and it.answers.has(id))
-        if is_named and heard.can_be_answered { heard.answer(@now) }
+        if is_named and heard.can_be_answered {
+          heard.answer(@now)
+          answered.push(heard.inject)
+        }
       }
 
+      @history.push(:took(id, answered))
       @make_true(action.sets)
       @cue(:action(id))
       @run_round()
@@ -79,7 +92,14 @@ pub fn PlainDrill.play(edit self, move: Move) -> Bool {
       if not @offered().has(id) { return false }
       answers = @pile.filter(it => it.id == id).flat_map(it => it.answers)
       is_open = answers.size > 0 and not answers.any(it => @has_dealt_with(it, id))
-      @heard.push(Heard { inject: id, at: @now, is_open, can_be_answered: is_open })
+      @heard.push(Heard {
+        inject: id,
+        time: @times(id),
+        at: @now,
+        is_open,
+        can_be_answered: is_open,
+      })
+
       @pile.retain(it => it.id != id)
       @cue(:reading(id))
       @run_round()
@@ -87,13 +107,15 @@ pub fn PlainDrill.play(edit self, move: Move) -> Bool {
     :postpone(id) | :drop(id) => {
       if not @pile.any(it => it.id == id) { return false }
       @pile.retain(it => it.id != id)
-      if move is :postpone(_) { @countdowns[id] = 60 }
+      if move is :postpone(_) {
+        @countdowns[id] = 60
+        @put_off.push(id)
+      }
     }
-    :mark_answered(id) | :set_aside(id) => {
-      position = @heard.find_where(it => it.inject == id and it.is_open) else return false
-      @heard[position].is_open = false
-      if move is :mark_answered(_) { @heard[position].answer(@now) }
-    }
+    :mark_answered(id) => return @close(id, 1, true)
+    :mark_repeat_answered(id, nth) => return @close(id, nth, true)
+    :set_aside(id) => return @close(id, 1, false)
+    :set_repeat_aside(id, nth) => return @close(id, nth, false)
     :hold_news(is_holding) => {
       if is_holding == @is_holding { return false }
       @is_holding = is_holding
@@ -107,6 +129,21 @@ pub fn PlainDrill.play(edit self, move: Move) -> Bool {
   }
 
   true
+}
+
+fn PlainDrill.close(edit self, inject: Id, nth: Int, is_answered: Bool) -> Bool {
+  var seen = 0
+  for edit heard in @heard {
+    if heard.inject != inject { continue }
+    seen += 1
+    if seen == nth and heard.is_open {
+      heard.is_open = false
+      if is_answered { heard.answer(@now) }
+      return true
+    }
+  }
+
+  false
 }
 
 fn Heard.answer(edit self, now: Int) {
@@ -128,10 +165,7 @@ fn PlainDrill.make_true(edit self, states: [State]) {
 
 fn PlainDrill.cue(edit self, cue: Cue) {
   for inject in copy @script.injects {
-    if inject.timing.cue == cue and not @spent.has(inject.id) and not @countdowns.has(inject.id) {
-      @countdowns[inject.id] = inject.timing.delay
-      @history.push(:cued(inject.id))
-    }
+    if inject.timing.cue == cue { @cue_inject(inject, inject.timing.delay) }
   }
 
   for consequence in copy @script.consequences {
@@ -139,6 +173,13 @@ fn PlainDrill.cue(edit self, cue: Cue) {
       _ = @countdowns.get_or_insert(consequence.id, consequence.timing.delay)
     }
   }
+}
+
+fn PlainDrill.cue_inject(edit self, inject: Inject, delay: Int) {
+  is_under_way = @countdowns.has(inject.id) or @pile.has(inject)
+  if is_under_way or @times(inject.id) == inject.times_at_most { return }
+  @countdowns[inject.id] = delay
+  @history.push(:cued(inject.id))
 }
 
 fn PlainDrill.times(self, id: Id) -> Int { @spent.count(it => it == id) }
@@ -149,7 +190,10 @@ fn PlainDrill.is_used_up(self, action: Id) -> Bool {
 
 fn PlainDrill.has_dealt_with(self, action: Id, inject: Id) -> Bool {
   cued_at = @history.find_last_where(it => it == :cued(inject)) else panic("It came due uncued.")
-  @is_used_up(action) or @history[cued_at..].has(:took(action))
+  @is_used_up(action)
+    or @history[cued_at..].any(
+      it => it is :took(id, answered) and id == action and not answered.has(inject)
+    )
 }
 
 fn PlainDrill.has_run_out(edit self, id: Id) -> Bool {
@@ -179,9 +223,13 @@ fn PlainDrill.run_round(edit self) {
 
   for inject in copy @script.injects {
     if not @has_run_out(inject.id) { continue }
-    @spent.push(inject.id)
+    if not @put_off.has(inject.id) {
+      @spent.push(inject.id)
+      @dealt.push((inject.id, @times(inject.id), @now))
+    }
+
+    @put_off.retain(it => it != inject.id)
     @pile.push(inject)
-    _ = @first_due.get_or_insert(inject.id, @now)
     if @are_true(inject.needs) { @stirred_at = @now }
   }
 

@@ -12,7 +12,19 @@ pub type Outcome =
   // There's no action if the facilitator marked it as answered herself.
   | answered(at: Seconds, action: Id?)
 
-pub data Reading { key card: Card, at: Seconds, answers: List<Id>, outcome: Outcome }
+pub data Reading {
+  key card: Card,
+  // Which reading of its inject this is, from 1. Saved moves go by this, since an untick can change
+  // a card's number by taking away an earlier one that was never read.
+  nth: Int,
+  at: Seconds,
+  answers: List<Id>,
+  outcome: Outcome,
+}
+
+pub fn Reading.is_awaited(self, inject: Id, nth: Int) -> Bool {
+  @card.inject == inject and @nth == nth and @outcome is :awaited
+}
 
 pub fn Reading.is_unanswered(self) -> Bool { @outcome is :awaited | :set_aside }
 
@@ -46,7 +58,8 @@ pub fn Responses.begin(edit self, card: Card, answers: [Id], is_dealt_with: Bool
     :awaited
   }
 
-  @readings.push(Reading { card, at: now, answers, outcome })
+  nth = @readings.count(it => it.card.inject == card.inject) + 1
+  @readings.push(Reading { card, nth, at: now, answers, outcome })
 }
 
 pub fn Responses.answer_by_action(edit self, action: Id, now: Seconds) {
@@ -68,13 +81,13 @@ pub fn Responses.answer_by_action(edit self, action: Id, now: Seconds) {
 }
 
 // Returns the clue's card, or none unless it's awaiting an answer.
-pub fn Responses.close(edit self, inject: Id, outcome: Outcome) -> Card? {
+pub fn Responses.close(edit self, inject: Id, nth: Int, outcome: Outcome) -> Card? {
   claim @readings.size == old @readings.size
   claim every i, before in old @readings {
     @readings[i].at == before.at and (before.outcome is :awaited or @readings[i] == before)
   }
 
-  position = try @readings.find_where(it => it.card.inject == inject and it.outcome is :awaited)
+  position = try @readings.find_where(it => it.is_awaited(inject, nth))
   @readings[position].outcome = outcome
   @readings[position].card
 }

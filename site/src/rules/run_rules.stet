@@ -52,7 +52,7 @@ pub proof fn responses_are_timed_from_the_moves(run: Run, time: Seconds) {
 spec fn is_on_record(reading: Reading, steps: [Step]) -> Bool {
   steps.has(Step { at: reading.at, move: :read_out(reading.card.inject) })
     and if reading.outcome is :answered(at, action) {
-      steps.has(Step { at, move: answering_move(reading.card.inject, action) })
+      steps.has(Step { at, move: answering_move(reading, action) })
         and reading.response_time() == at - reading.at
     }
 }

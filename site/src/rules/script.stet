@@ -113,6 +113,7 @@ pub fn Script.inject(self, id: Id) -> read Inject? { @injects.first_where(it => 
 // How often the item with this id may happen.
 pub fn Script.limit(self, id: Id) -> Times {
   if @actions.first_where(it => it.id == id) is some(action) { return action.times_at_most }
+  if @inject(id) is some(inject) { return inject.times_at_most }
   @consequences.first_where(it => it.id == id)?.times_at_most else 1
 }
 

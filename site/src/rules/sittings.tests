@@ -76,15 +76,18 @@ fn some_deed(edit rng: random.Rng, plain: PlainDrill) -> Deed {
   // Most moves are on a card that's there, or few of them would apply.
   card = plain.offered().first() else (30 + rng.below(3))
   inject = 30 + rng.below(3)
+  clue = plain.heard.last()?.inject else inject
   match rng.below(100) {
     0..=13 => :play(:act(10 + rng.below(3)))
     14..=27 => :play(:read_out(card))
     28..=31 => :play(:read_out(inject))
     32..=38 => :play(:postpone(card))
     39..=40 => :play(:drop(inject))
-    41..=44 => :play(:mark_answered(inject))
-    45..=48 => :play(:set_aside(inject))
-    49..=58 => :play(:hold_news(rng.below(2) == 0))
+    41..=43 => :play(:mark_answered(inject))
+    44..=46 => :play(:set_aside(inject))
+    47..=49 => :play(:mark_repeat_answered(clue, 2 + rng.below(2)))
+    50..=52 => :play(:set_repeat_aside(clue, 2 + rng.below(2)))
+    53..=58 => :play(:hold_news(rng.below(2) == 0))
     59..=60 => :play(:note(if rng.below(2) == 0 { "Noted" } else { " " }))
     61..=70 => :skip_lull
     71..=80 => :undo
@@ -110,24 +113,31 @@ fn expect_same_drill(drill: Drill, plain: PlainDrill) {
   })
 
   expect turns == plain.turns
-  expect drill.responses.readings.map(it => (it.card.inject, Int(it.at), it.response_time()))
-    == plain.heard.map(it => (it.inject, it.at, it.took))
+  expect drill.responses.readings.map(
+    it => (it.card.inject, it.card.time, Int(it.at), it.response_time())
+  ) == plain.heard.map(it => (it.inject, it.time, it.at, it.took))
   expect drill.responses.readings.map(it => it.outcome is :awaited)
     == plain.heard.map(it => it.is_open)
 }
 
 fn expect_same_debrief(drill: Drill, sitting: PlainSitting) {
   plain = sitting.drill
-  expect debrief.clues(drill).map(it => (it.inject.id, it.due_at))
-    == plain.first_due.map((id, second) => (id, second))
+  expect debrief.clues(drill).map(it => (it.inject.id, it.card.time, it.due_at)) == plain.dealt
+  expect debrief.clues(drill)
+      .filter_map(it => it.reading())
+      .sorted_by(it => (it.card.inject, it.nth))
+    == drill.responses.readings.sorted_by(it => it.card.inject)
 
   times = plain.heard.filter_map(it => it.took).sorted()
   summary = debrief.summary(drill)
   expect summary.answered == times.size and summary.slowest?.response_time() == times.last()
   expect summary.asked == times.size + plain.heard.count(it => it.can_be_answered)
-  expect summary.never_heard == plain.first_due.size - plain.heard.size
-  expect summary.median == match times {
-    [only] | [_, only, _] => some(only)
+  expect summary.never_heard == plain.dealt.size - plain.heard.size
+
+  var middle = copy times
+  while middle.size > 2 { middle = middle[1..middle.size - 1] }
+  expect summary.median == match middle {
+    [only] => some(only)
     [shorter, longer] => some((shorter + longer) / 2)
     else => none
   }

@@ -49,6 +49,7 @@ pub fn some_script(edit rng: random.Rng) -> Script {
       waits: rng.below(2) == 0,
       is_urgent: rng.below(4) == 0,
       answers: List.filled_by(rng.below(3), _ => 10 + rng.below(3)),
+      times_at_most: 1 + rng.below(3),
     })
   }
 

@@ -1,5 +1,5 @@
 // Puts the parts of a script into words.
-import ./drill { Move }
+import ./drill { Drill, Move }
 import ./log { Card }
 import ./script { Cue, Id, Script, State, Timing }
 import ./seconds { clock_text }
@@ -41,17 +41,34 @@ pub fn timing_text(script: Script, timing: Timing) -> Text {
   if timing.cue is :start { "At {delay}" } else { "{delay} after {cue_text(script, timing.cue)}" }
 }
 
-pub fn move_text(script: Script, move: Move) -> Text {
+// Describes the latest move that was made in this drill.
+pub fn move_text(drill: Drill, move: Move) -> Text {
   match move {
-    :act(id) => "ticking “{title_of(script, id)}”"
-    :read_out(id) => "reading “{title_of(script, id)}”"
-    :postpone(id) => "putting off “{title_of(script, id)}”"
-    :drop(id) => "dropping “{title_of(script, id)}”"
-    :mark_answered(id) => "answering “{title_of(script, id)}”"
-    :set_aside(id) => "setting aside “{title_of(script, id)}”"
+    :act(id) => "ticking “{title_of(drill.script, id)}”"
+    :read_out(id) => "reading “{last_handled(drill, id)}”"
+    :postpone(id) => "putting off “{last_handled(drill, id)}”"
+    :drop(id) => "dropping “{last_handled(drill, id)}”"
+    :mark_answered(id) | :mark_repeat_answered(id, _) => "answering “{last_handled(drill, id)}”"
+    :set_aside(id) | :set_repeat_aside(id, _) => "setting aside “{last_handled(drill, id)}”"
     :hold_news(true) => "holding the news"
     :hold_news(false) => "releasing the news"
     :note(_) => "the note"
     :skip(to) => "the skip to {clock_text(to)}"
   }
+}
+
+// The title of the card that she last did something with, of all that this inject has had.
+fn last_handled(drill: Drill, inject: Id) -> Text {
+  for entry in reverse drill.entries {
+    if entry.event is :read_out(card)
+          | :postponed(card)
+          | :dropped(card)
+          | :marked_answered(card)
+          | :set_aside(card)
+        and card.inject == inject {
+      return card_title(drill.script, card)
+    }
+  }
+
+  title_of(drill.script, inject)
 }

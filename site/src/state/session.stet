@@ -135,8 +135,7 @@ pub fn set_skips_lulls(is_on: Bool) { @skips_lulls = is_on }
 pub fn undo() {
   @runs.read_again()
   move = copy (@last_move else return)
-  script = @drill?.script else return
-  toasts.show("Undid {move_text(script, move)}.")
+  toasts.show("Undid {move_text(@drill else return, move)}.")
 
   // Otherwise the page would at once make the same skip again.
   if move is :skip(_) { @skips_lulls = false }

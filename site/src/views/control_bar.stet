@@ -41,7 +41,7 @@ pub view ControlBar(drill: Drill) {
       <button
         class="ghost"
         disabled={session.last_move is none}
-        data-tip={session.last_move.map(it => "Undo {move_text(drill.script, it)}")}
+        data-tip={session.last_move.map(it => "Undo {move_text(drill, it)}")}
         on.click={session.undo()}
       >
         <Icon name={icons.undo_2}/>"Undo"

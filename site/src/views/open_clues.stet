@@ -1,6 +1,6 @@
 // The clues that the team has heard and not yet answered, each with its stopwatch.
 import locale
-import ../rules/drill { Drill }
+import ../rules/drill { Drill, marking_answered, setting_aside }
 import ../rules/responses { Reading }
 import ../rules/seconds { clock_text }
 import ../rules/wording { numbered, title_of }
@@ -35,14 +35,14 @@ view OpenClue(drill: Drill, reading: Reading) {
       <button
         class="small"
         aria-label="Answered: {title}"
-        on.click={session.play(:mark_answered(inject.id))}
+        on.click={session.play(marking_answered(reading))}
       >
         "Answered"
       </button>
       <button
         class="small ghost"
         aria-label="Set aside: {title}"
-        on.click={session.play(:set_aside(inject.id))}
+        on.click={session.play(setting_aside(reading))}
       >
         "Set aside"
       </button>
