@@ -72,6 +72,7 @@ pub fn Drill.read_out(edit self, id: Id) -> Bool {
   is_dealt_with = @forestalled.has(id) or inject.answers.any(it => not @has_times_left(it))
   @responses.begin(@card(id), inject.answers, is_dealt_with, @now)
   @record(:read_out(@card(id)))
+  if inject.comes_back_after is some(interval) { @start_timer(id, interval) }
   @start_timers(:reading(id))
   @settle()
   true

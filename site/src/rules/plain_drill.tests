@@ -90,7 +90,8 @@ pub fn PlainDrill.play(edit self, move: Move) -> Bool {
     }
     :read_out(id) => {
       if not @offered().has(id) { return false }
-      answers = @pile.filter(it => it.id == id).flat_map(it => it.answers)
+      inject = copy (@pile.first_where(it => it.id == id) else panic("It's on offer."))
+      answers = inject.answers
       is_open = answers.size > 0 and not answers.any(it => @has_dealt_with(it, id))
       @heard.push(Heard {
         inject: id,
@@ -101,6 +102,7 @@ pub fn PlainDrill.play(edit self, move: Move) -> Bool {
       })
 
       @pile.retain(it => it.id != id)
+      if inject.comes_back_after is some(delay) { @cue_inject(inject, delay) }
       @cue(:reading(id))
       @run_round()
     }

@@ -1,9 +1,10 @@
 // Scripts in which things happen more than once, followed by hand.
 import ./debrief
 import ./drill { Drill, Move, Taking, marking_answered }
+import ./forecast
 import ./outlook
 import ./run { Run }
-import ./script { Action, Consequence, Fact, Inject, Script, after, fine, trouble }
+import ./script { Action, Consequence, Fact, Inject, Script, after, at, fine, trouble }
 import ./story
 import ./wording { move_text, numbered }
 
@@ -165,4 +166,27 @@ test "Answered stays with its reading when an untick changes that card's number"
 
   expect run.untick(Taking { action: ping, time: 1, at: 0 }, start + 40s)
   expect rows(run.drill_at(40)) == ["Pong, 30: Answered off the script"]
+}
+
+test "an inject comes back after a reading, but not after it's dropped" {
+  var script = copy ping_pong
+  script.injects[0].comes_back_after = 30
+
+  var drill = Drill(script)
+  (move, offers): (Move, List<Text>) = each((:read_out(pong), ["Pong (2)"]), (:drop(pong), []))
+  play_all(edit drill, [(0, :act(ping)), (15, move)])
+  expect offers_at(edit drill, 44).is_empty() and offers_at(edit drill, 45) == offers
+}
+
+test "the forecast has every repeat, and none swamps the team" {
+  var script = Script { ..ping_pong, capacity: 1 }
+  script.injects[0] = Inject {
+    ..ping_pong.injects[0],
+    timing: at(5),
+    times_at_most: 9,
+    comes_back_after: 1,
+  }
+
+  expect forecast.if_nobody_acts(script).responses.readings.map(it => Int(it.at))
+    == [5, 6, 7, 8, 9, 10, 11, 12, 13]
 }

@@ -7,7 +7,7 @@ import ./drill { Drill, Move, Taking }
 import ./plain_drill { PlainDrill, Turn }
 import ./run { Run }
 import ./script { Id, Script }
-import ./tangles { expect_only_true_news, some_script }
+import ./tangles { expect_only_true_news, expect_within_limits, some_script }
 
 type Deed =
   | play(Move)
@@ -215,4 +215,5 @@ fn expect_same_sitting(edit rng: random.Rng) {
   run.stop(wall)
   expect_same_drill(run.final_drill(), sitting.drill)
   expect_same_debrief(run.final_drill(), sitting)
+  expect_within_limits(run.final_drill())
 }

@@ -50,6 +50,7 @@ pub fn some_script(edit rng: random.Rng) -> Script {
       is_urgent: rng.below(4) == 0,
       answers: List.filled_by(rng.below(3), _ => 10 + rng.below(3)),
       times_at_most: 1 + rng.below(3),
+      comes_back_after: if rng.below(2) == 0 { 1 + rng.below(3) * 2 } else { none },
     })
   }
 
@@ -67,6 +68,26 @@ fn some_move(edit rng: random.Rng, drill: Drill) -> Move {
     6 => :hold_news(rng.below(2) == 0)
     7 | 8 => :skip(drill.end_of_lull() else 0)
     else => :read_out(inject)
+  }
+}
+
+// Counts from the log alone, and goes by each item's own limit.
+pub fn expect_within_limits(drill: Drill) {
+  events = drill.entries.map(it => it.event)
+  for action in drill.script.actions {
+    expect events.count(it => it is :acted(id, _) and id == action.id) <= action.times_at_most
+  }
+
+  for consequence in drill.script.consequences {
+    expect events.count(it => it == :happened(consequence.id)) <= consequence.times_at_most
+  }
+
+  for inject in drill.script.injects {
+    endings = events.count(
+      it => it is :read_out(card) | :dropped(card) | :withdrawn(card, _)
+        and card.inject == inject.id
+    )
+    expect endings + drill.tray.count(it => it.id == inject.id) <= inject.times_at_most
   }
 }
 
@@ -110,4 +131,5 @@ test "a run that skips and replays agrees with a drill that sits through every s
   expect (replayed.now, replayed.facts, replayed.responses)
     == (patient.now, patient.facts, patient.responses)
   expect_only_true_news(replayed)
+  expect_within_limits(replayed)
 }
