@@ -1,5 +1,6 @@
 // Steps that the page tests share.
 import test_tabs { BrowserTab, css, open_tab, wait }
+import ./rules/seconds { parse_clock }
 
 pub fn start_drill() -> BrowserTab {
   tab = open_tab("/")
@@ -12,6 +13,13 @@ pub fn read_out(tab: BrowserTab, title: Str) { tab.click("I've read it out: {tit
 pub fn on_offer(tab: BrowserTab) -> List<Text> { tab.texts(css(".offered .title")) }
 
 pub fn clock(tab: BrowserTab) -> Text { tab.texts(css(".clock")).join("") }
+
+// Waits until the drill's clock shows this time.
+pub fn wait_until(tab: BrowserTab, time: Str) {
+  seconds = (parse_clock(time) else panic("That's no time.")) - (parse_clock(clock(tab)) else 0)
+  wait(1s * seconds)
+  expect clock(tab) == time
+}
 
 pub fn end_drill(tab: BrowserTab) {
   tab.click("End drill")

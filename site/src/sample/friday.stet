@@ -80,6 +80,8 @@ const on_the_clock: List<Inject> = [
     timing: at(510),
     needs: [trouble(payments)],
     answers: [update_leaders],
+    times_at_most: 3,
+    comes_back_after: 180,
   },
   Inject {
     id: 57,
@@ -194,6 +196,7 @@ const fallout: List<Inject> = [
     timing: after(:change(fine(payments)), 15),
     needs: [fine(payments)],
     waits: true,
+    times_at_most: 3,
   },
   Inject {
     id: 76,
@@ -204,6 +207,7 @@ const fallout: List<Inject> = [
     needs: [trouble(payments)],
     is_urgent: true,
     answers: [roll_back],
+    times_at_most: 3,
   },
   Inject {
     id: 77,

@@ -1,5 +1,6 @@
 import ../rules/advice
 import ../rules/drill { Drill }
+import ../rules/items
 import ../rules/references
 
 // Returns when payments changed, and whether that left them failing.
@@ -28,6 +29,28 @@ test "an early rollback ends the outage" {
 
 test "a restart only brings a respite" {
   expect payment_changes([(60, system.restart)]) == [(105, false), (210, true)]
+}
+
+test "each restart brings a respite of its own" {
+  expect payment_changes([(10, system.restart), (150, system.restart), (310, system.restart)])
+    == [(55, false), (160, true), (195, false), (300, true), (355, false), (460, true)]
+}
+
+test "just these may happen three times, and the rest once" {
+  repeating = items.all(sample).filter(it => sample.limit(it.id()) > 1)
+  expect repeating.all(it => sample.limit(it.id()) == 3)
+  expect repeating.map(it => it.title()) == [
+    "Restart the checkout servers",
+    "Refund the double charges",
+    "Update the status page",
+    "Update the leadership",
+    "The boss has heard",
+    "Green again",
+    "It's back",
+    "The restart brings a respite",
+    "The respite ends",
+    "The refunds go through",
+  ]
 }
 
 test "once Paylane is throttling, it takes both fixes, in either order" {

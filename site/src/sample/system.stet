@@ -50,16 +50,17 @@ pub const actions: List<Action> = [
   Action { id: check_dashboards, title: "Check the dashboards", purpose: :investigate },
   Action { id: check_deploys, title: "Check recent deploys", purpose: :investigate },
   Action { id: call_provider, title: "Call Paylane", purpose: :investigate },
-  Action { id: restart, title: "Restart the checkout servers" },
+  Action { id: restart, title: "Restart the checkout servers", times_at_most: 3 },
   Action { id: roll_back, title: "Roll back release 4.12" },
   Action { id: stop_retries, title: "Turn off automatic retries", sets: [fine(retries)] },
-  Action { id: refund, title: "Refund the double charges" },
+  Action { id: refund, title: "Refund the double charges", times_at_most: 3 },
   Action { id: declare, title: "Declare an incident", purpose: :communicate },
   Action {
     id: post_status,
     title: "Update the status page",
     purpose: :communicate,
     sets: [fine(status_page)],
+    times_at_most: 3,
   },
   Action { id: brief_support, title: "Brief the support team", purpose: :communicate },
   Action {
@@ -68,7 +69,12 @@ pub const actions: List<Action> = [
     purpose: :communicate,
     sets: [fine(sale_email)],
   },
-  Action { id: update_leaders, title: "Update the leadership", purpose: :communicate },
+  Action {
+    id: update_leaders,
+    title: "Update the leadership",
+    purpose: :communicate,
+    times_at_most: 3,
+  },
 ]
 
 pub const consequences: List<Consequence> = [
@@ -91,13 +97,15 @@ pub const consequences: List<Consequence> = [
     timing: after(:action(restart), 45),
     needs: [trouble(payments), trouble(release), fine(provider)],
     sets: [fine(payments)],
+    times_at_most: 3,
   },
   Consequence {
     id: 34,
     title: "The respite ends",
-    timing: after(:action(restart), 150),
+    timing: after(:change(fine(payments)), 105),
     needs: [fine(payments), trouble(release)],
     sets: [trouble(payments)],
+    times_at_most: 3,
   },
   Consequence {
     id: 35,
@@ -161,5 +169,6 @@ pub const consequences: List<Consequence> = [
     timing: after(:action(refund), 90),
     needs: [trouble(double_charges)],
     sets: [fine(double_charges)],
+    times_at_most: 3,
   },
 ]

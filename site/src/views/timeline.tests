@@ -23,7 +23,8 @@ test "each mark is drawn where it belongs in a drill of 250 seconds" {
 
 test "the first screen forecasts a drill in which nobody acts" {
   tab = open_tab("/")
-  expect tab.count(css(".pin")) == 11 and tab.count(css("[aria-label='5:30 Charged twice']")) == 1
+  expect tab.count(css(".pin")) == 13 and tab.count(css("[aria-label='5:30 Charged twice']")) == 1
+  expect tab.count(css("[aria-label='14:30 The boss has heard (3)']")) == 1
   expect mark(tab, "In trouble (surging) from 12:00 to 16:00") == "left: 75%; width: 25%;"
 }
 
