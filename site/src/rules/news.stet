@@ -42,6 +42,21 @@ pub fn Drill.offered(self) -> List<Inject> {
   @tray.filter(inject => @standing(inject) is :offered)
 }
 
+pub fn Drill.top_card(self) -> Card? { @card(try @offered().first()?.id) }
+
+// Whether she has read, dropped or put off this card, and it hasn't returned since.
+pub fn Drill.is_put_away(self, card: Card) -> Bool {
+  for entry in reverse @entries {
+    match entry.event {
+      :read_out(it) | :dropped(it) | :postponed(it) if it == card => return true
+      :returned(it) if it == card => return false
+      else => {}
+    }
+  }
+
+  false
+}
+
 // The facilitator is never handed two cards that say opposite things about one fact.
 pub proof fn offers_agree(drill: Drill) {
   claim every one in drill.offered() {

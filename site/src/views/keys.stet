@@ -1,7 +1,7 @@
 // Keys for a facilitator who'd rather keep her eyes on the table.
 import widgets/shortcuts { Command }
 import widgets/toasts
-import ../rules/script { Id }
+import ../rules/log { Card }
 import ../state/session
 
 type Shortcut = read_out | skip | pause | hold | note | undo
@@ -20,22 +20,20 @@ const reading_time = 15s
 
 var listener = shortcuts.Listener()
 
-live top_card = session.drill?.offered().first()?.id
-var last_top_card: Id? = none
+live top_card = session.drill?.top_card()
+var last_top_card: Card? = none
 
 // A card that has just lost its place on top, and that she may still be reading.
-var displaced: Id? = none
+var displaced: Card? = none
 
 task watch_top_card {
   restart on @top_card
 
   before = replace(edit @last_top_card, @top_card) else return
-  was_dealt_with =
-    session.last_move is some(:read_out(id) | :postpone(id) | :drop(id)) and id == before
-  set_displaced(if was_dealt_with or session.drill is none { none } else { before })
+  set_displaced(if session.drill?.is_put_away(before) == false { before } else { none })
 }
 
-action set_displaced(card: Id?) {
+action set_displaced(card: Card?) {
   restart if running
 
   @displaced = card
@@ -49,7 +47,7 @@ fn read_top_card() {
   if @displaced.take() is some(other) and other != top {
     toasts.show("The top card has just changed. If you've read the new one, press R again.")
   } else {
-    session.play(:read_out(top))
+    session.play(:read_out(top.inject))
   }
 }
 

@@ -74,3 +74,21 @@ test "R records the next card at once when she has dealt with the one above" {
   tab.press("r")
   expect heard(tab)[0] == "Other"
 }
+
+test "R doesn't record the next card if a repeat of one that she has read is withdrawn" {
+  tab = start_reading(afterward, until_trouble + `,"times_at_most":2,"comes_back_after":1`)
+  tab.press("r")
+  wait(1s)
+  expect on_offer(tab) == ["Mine (2)"]
+  wait(9s)
+  tab.press("r")
+  expect on_offer(tab) == ["Other"] and heard(tab) == ["Mine"]
+}
+
+test "R records a repeat at the first press" {
+  tab = start_reading(afterward, `"times_at_most":2,"comes_back_after":1`)
+  tab.press("r")
+  wait(1s)
+  tab.press("r")
+  expect heard(tab) == ["Mine (2)", "Mine"]
+}
