@@ -100,10 +100,11 @@ test "Back and a reload ask first, just while a form has changes" {
   expect tab.browser_messages().size == Int(is_changed)
 }
 
-test "a form's Save is in sight at 1280 by 800, and covers no field that has the focus" {
+test "a form's Save is in sight at 1280 by 800 or less, and covers no field that has the focus" {
   set_time_limit(2m)
   tab = open_tab("/script")
-  tab.resize(1280, 800)
+  height = each(800, 500)
+  tab.resize(1280, height)
   (list, button, last_field) = each(
     ("Injects", "Edit The pager goes off", "Urgent: offer it even if the team is swamped"),
     ("Consequences", "Edit The restart brings a respite", "Makes"),
@@ -113,7 +114,7 @@ test "a form's Save is in sight at 1280 by 800, and covers no field that has the
   wait(1s)
 
   (form, save) = (tab.bounding_box(css("dialog")), tab.bounding_box("Save"))
-  expect save.y + save.height <= form.y + form.height <= 800.0
+  expect save.y + save.height <= form.y + form.height <= F64(height)
   tab.focus(last_field)
   expect not tab.bounding_box(last_field).overlaps(tab.bounding_box(css("dialog footer")))
 }

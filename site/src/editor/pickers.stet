@@ -71,7 +71,7 @@ pub view ComebackField(edit interval: Interval?) {
     "Comes back after"
     <input
       autocomplete="off"
-      placeholder="Optional: from each reading, if it has times left"
+      placeholder="Optional: 0:01 or more, from each reading"
       value={edit @comeback}
       on.input={@interval = @comeback?.seconds}
     />
