@@ -37,6 +37,17 @@ pub type Drill {
   // What's offered is the script's own inject, with all the facts that its author listed.
   claim every inject in @tray { @script.injects.has(inject) }
 
+  // Nothing happens more often than its limit, going by the log.
+  claim are_within_limits(@script, @used, @entries)
+
+  // What has been cued has a time left for when it comes due.
+  claim have_times_left(@script, @used, @timers)
+
+  // Only a card can be put off.
+  claim every it in @script.consequences {
+    @timers.get(it.id)?.is_put_off != true and not @tray.any(inject => inject.id == it.id)
+  }
+
   // No clue is read in the future, or answered before it was read.
   claim every reading in @responses.readings {
     reading.at <= @now and if reading.outcome is :answered(at, _) { reading.at <= at <= @now }
@@ -54,6 +65,20 @@ pub type Drill {
   claim every pub method {
     if (old self).is_up_to_date() { @is_up_to_date() }
   }
+
+spec fn are_within_limits(script: Script, used: Map<Id, Int>, entries: [Entry]) -> Bool {
+  opaque
+
+  every id: Id {
+    entries.count(it => it.event.spender() == id) == (used.get(id) else 0) <= script.limit(id)
+  }
+}
+
+spec fn have_times_left(script: Script, used: Map<Id, Int>, timers: Map<Id, Countdown>) -> Bool {
+  opaque
+
+  every id, timer in timers { timer.is_put_off or (used.get(id) else 0) < script.limit(id) }
+}
 
 spec fn Drill.is_up_to_date(self) -> Bool {
   every it in @script.consequences {
@@ -90,9 +115,8 @@ pub fn Drill.act(edit self, id: Id) -> Bool {
 
   action = @script.actions.first_where(it => it.id == id) else return false
   if not @has_times_left(id) { return false }
-  @use_time(id)
   answered = @responses.answered_by(id)
-  @record(:acted(id, answered))
+  @use_time(id, :acted(id, answered))
   @forestall(id, answered)
   @responses.answer_by_action(id, @now)
   @change_facts(action.sets)
@@ -127,7 +151,14 @@ pub fn Drill.has_times_left(self, id: Id) -> Bool { @times_used(id) < @script.li
 // The inject's latest card, which is the only one that can be in the tray or put off.
 pub fn Drill.card(self, inject: Id) -> Card { Card { inject, time: @times_used(inject) } }
 
-fn Drill.use_time(edit self, id: Id) { @used[id] = @times_used(id) + 1 }
+// Ends the item's countdown, if it has one, and logs that it has happened once more.
+fn Drill.use_time(edit self, id: Id, event: Event) {
+  proved require event.spender() == id and @has_times_left(id)
+
+  @timers.swap_remove(id)
+  @used[id] = @times_used(id) + 1
+  @entries.push(Entry { at: @now, event })
+}
 
 // When this first happened, if it has.
 pub fn Drill.time_of(self, event: Event) -> Seconds? {
@@ -136,6 +167,7 @@ pub fn Drill.time_of(self, event: Event) -> Seconds? {
 
 fn Drill.change_facts(edit self, states: [State]) {
   claim follows_from(old @facts, states, @facts)
+  claim every i in old @entries.size..@entries.size { @entries[i].event is :changed(_) }
   claim every id: Id {
     @has_times_left(id) or @timers.has(id) == (old @timers).has(id)
   }
@@ -188,4 +220,8 @@ fn Drill.start_timer(edit self, id: Id, delay: Seconds) {
   @forestalled.swap_remove(id)
 }
 
-fn Drill.record(edit self, event: Event) { @entries.push(Entry { at: @now, event }) }
+fn Drill.record(edit self, event: Event) {
+  proved require event.spender() is none
+
+  @entries.push(Entry { at: @now, event })
+}

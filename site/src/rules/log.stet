@@ -24,9 +24,13 @@ pub type Event =
   | noted(Text)
   | skipped(to: Seconds)
 
-// The inject that this put in the tray.
-pub fn Event.arrival(self) -> Id? {
-  if self is :came_due(card) | :returned(card) { card.inject } else { none }
+// The action, consequence or inject that this uses one of the times of.
+pub fn Event.spender(self) -> Id? {
+  match self {
+    :acted(id, _) | :happened(id) => id
+    :came_due(card) => card.inject
+    else => none
+  }
 }
 
 pub data Entry { at: Seconds, event: Event }

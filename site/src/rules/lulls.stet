@@ -13,7 +13,8 @@ fn Drill.sit_out_lull(self) -> Seconds? {
     patient.run_due()
     is_eventful = patient.entries[seen..].any(
       entry => entry.event is :happened(_)
-        or patient.tray.any(it => entry.event.arrival() == it.id and patient.facts.allow(it.needs))
+        or (entry.event is :came_due(card) | :returned(card)
+          and patient.tray.any(it => it.id == card.inject and patient.facts.allow(it.needs)))
     )
     if is_eventful or not patient.offered().is_empty() { return patient.now }
   }

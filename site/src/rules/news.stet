@@ -152,11 +152,13 @@ fn Drill.take_from_tray(edit self, id: Id) -> Bool {
 }
 
 fn Drill.fill_tray(edit self) {
+  proved require @is_up_to_date()
+
   // Just the injects whose countdowns have run out join the tray.
   claim @tray
     == old @tray
       + @script.injects.filter(it => (old @timers).get(it.id) is some(timer) and timer.due <= @now)
-  claim every inject in @script.injects { not @is_due(inject.id) }
+  claim @is_up_to_date() and every inject in @script.injects { not @is_due(inject.id) }
   claim identical(@facts, old @facts) and withdraws_only_untrue_news(old self, self)
 
   arrivals = @script.injects.filter(it => @is_due(it.id))
@@ -164,10 +166,10 @@ fn Drill.fill_tray(edit self) {
     // Only the injects that are still to be moved are overdue.
     invariant every it in @script.injects { not @is_due(it.id) or arrivals[at..].has(it) }
 
-    if @timers.swap_remove(inject.id) is some(timer) and not timer.is_put_off {
-      @use_time(inject.id)
-      @record(:came_due(@card(inject.id)))
+    if @timers.get(inject.id)?.is_put_off == false {
+      @use_time(inject.id, :came_due(Card { inject: inject.id, time: @times_used(inject.id) + 1 }))
     } else {
+      @timers.swap_remove(inject.id)
       @record(:returned(@card(inject.id)))
     }
 
@@ -206,6 +208,8 @@ fn Drill.review_tray(edit self) {
 }
 
 fn Drill.record_once(edit self, event: Event) {
+  proved require event.spender() is none
+
   if @time_of(event) is none { @record(event) }
 }
 

@@ -59,6 +59,7 @@ fn Drill.settle(edit self) {
 
   // News is withdrawn only if it's untrue once the consequences have had their turns.
   claim withdraws_only_untrue_news(old self, self)
+  claim if (old self).is_up_to_date() { identical(@facts, old @facts) }
 
   // Nothing is left overdue, and no inject stays in the tray while it's untrue, unless it waits.
   claim @is_up_to_date()
@@ -78,21 +79,18 @@ fn Drill.settle(edit self) {
   @review_tray()
 }
 
-spec fn Drill.turns_left(self, id: Id) -> Int {
-  max(@script.limit(id) - @times_used(id), if @timers.has(id) { 1 } else { 0 })
+spec fn Drill.still_to_happen(self) -> Int {
+  @script.consequences.sum(it => @script.limit(it.id) - @times_used(it.id))
 }
 
-spec fn Drill.still_to_happen(self) -> Int { @script.consequences.sum(it => @turns_left(it.id)) }
-
 fn Drill.resolve(edit self, consequence: Consequence) {
+  proved require @script.consequences.has(consequence) and @timers.has(consequence.id)
+
   claim every i in old @entries.size..@entries.size { @entries[i].event is not :withdrawn(_, _) }
 
   // It uses up a time or at least a countdown, and gives no time back.
-  claim every id: Id { @turns_left(id) <= (old self).turns_left(id) }
-  claim if (old @timers).has(consequence.id) {
-    @turns_left(consequence.id) < (old self).turns_left(consequence.id)
-      or @timers.size < old @timers.size
-  }
+  claim 0 <= @still_to_happen() <= (old self).still_to_happen()
+  claim @still_to_happen() < (old self).still_to_happen() or @timers.size < old @timers.size
 
   // It happens just if its needs hold. If it's averted, it changes nothing and uses no time.
   claim if (old @facts).allow(consequence.needs) {
@@ -102,13 +100,12 @@ fn Drill.resolve(edit self, consequence: Consequence) {
     identical(@used, old @used) and identical(@facts, old @facts)
   }
 
-  @timers.swap_remove(consequence.id)
   if @facts.unmet(consequence.needs) is some(need) {
+    @timers.swap_remove(consequence.id)
     @record(:averted(consequence.id, need))
     return
   }
 
-  @use_time(consequence.id)
-  @record(:happened(consequence.id))
+  @use_time(consequence.id, :happened(consequence.id))
   @change_facts(consequence.sets)
 }

@@ -44,7 +44,9 @@ pub fn skips_as_if_it_waited(take run: Run, now: Moment) -> ProofOnly<Bool> {
 // A response time runs from the second of a saved reading to that of a saved answer.
 pub proof fn responses_are_timed_from_the_moves(run: Run, time: Seconds) {
   require run.is_sound()
-  claim every reading in run.drill_at(time).responses.readings { is_on_record(reading, run.steps) }
+  claim if run.drill_at(time) returns drill {
+    every reading in drill.responses.readings { is_on_record(reading, run.steps) }
+  }
 
   replayed_readings_are_on_record(run.script, run.steps)
 }

@@ -112,6 +112,11 @@ pub fn Script.inject(self, id: Id) -> read Inject? { @injects.first_where(it => 
 
 // How often the item with this id may happen.
 pub fn Script.limit(self, id: Id) -> Times {
+  spec limits = @actions.filter(it => it.id == id).map(it => it.times_at_most)
+    + @injects.filter(it => it.id == id).map(it => it.times_at_most)
+    + @consequences.filter(it => it.id == id).map(it => it.times_at_most)
+  claim limits.is_empty() or limits.has(result)
+
   if @actions.first_where(it => it.id == id) is some(action) { return action.times_at_most }
   if @inject(id) is some(inject) { return inject.times_at_most }
   @consequences.first_where(it => it.id == id)?.times_at_most else 1
