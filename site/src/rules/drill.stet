@@ -126,6 +126,13 @@ pub fn Drill.act(edit self, id: Id) -> Bool {
 }
 
 fn Drill.forestall(edit self, action: Id, answered: [Card]) {
+  claim every id: Id {
+    @forestalled.has(id)
+      == (old @forestalled.has(id)
+        or (@script.injects.any(it => it.id == id and it.answers.has(action))
+          and not answered.any(it => it.inject == id)))
+  }
+
   for inject in @script.injects {
     if inject.answers.has(action) and not answered.any(it => it.inject == inject.id) {
       @forestalled.add(inject.id)

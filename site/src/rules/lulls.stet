@@ -46,6 +46,12 @@ pub fn Drill.end_of_lull(self) -> Seconds? {
     future.now = next
     future.run_due()
     is_eventful = future.entries[seen..].any(it => future.ends_lull(it.event))
+    prove Drill.sit_out_lull.reaches(next - 1 - @now)
+    prove is_eventful == future.entries[seen..].any(
+      entry => entry.event is :happened(_)
+        or (entry.event is :came_due(card) | :returned(card)
+          and future.tray.any(it => it.id == card.inject and future.facts.allow(it.needs)))
+    )
     if is_eventful or not future.offered().is_empty() { return future.now }
   }
 

@@ -82,6 +82,13 @@ pub fn Drill.read_out(edit self, id: Id) -> Bool {
 
   claim @now == old @now
 
+  // It's already dealt with just if an answer is used up, or has been taken since its cue.
+  claim if result and @responses.readings.last() is some(reading) and reading.answers.size > 0 {
+    (reading.outcome is :anticipated)
+      == (old @forestalled.has(id)
+        or any it in reading.answers { not (old self).has_times_left(it) })
+  }
+
   inject = @offered().first_where(it => it.id == id) else return false
   @tray.retain(it => it.id != id)
   is_dealt_with = @forestalled.has(id) or inject.answers.any(it => not @has_times_left(it))
@@ -102,6 +109,11 @@ pub fn Drill.postpone(edit self, id: Id) -> Bool {
 }
 
 pub fn Drill.drop(edit self, id: Id) -> Bool {
+  claim result == (old @tray).any(it => it.id == id)
+
+  // It doesn't come back, and its time stays used.
+  claim identical(@timers, old @timers) and identical(@used, old @used)
+
   if not @take_from_tray(id) { return false }
   @record(:dropped(@card(id)))
   true
@@ -122,15 +134,30 @@ pub fn Drill.mark_answered(edit self, id: Id, nth: Int) -> Bool {
     }
   }
 
+  claim changes_only(old @responses.readings, id, nth, @responses.readings)
+
   card = @responses.close(id, nth, :answered(@now, none)) else return false
   @record(:marked_answered(card))
   true
 }
 
 pub fn Drill.set_aside(edit self, id: Id, nth: Int) -> Bool {
+  claim result == any it in old @responses.readings {
+    it.card.inject == id and it.nth == nth and it.outcome is :awaited
+  }
+
+  claim changes_only(old @responses.readings, id, nth, @responses.readings)
+
   card = @responses.close(id, nth, :set_aside) else return false
   @record(:set_aside(card))
   true
+}
+
+// Every clue is as it was, except for that one reading of that inject.
+spec fn changes_only(before: [Reading], inject: Id, nth: Int, later: [Reading]) -> Bool {
+  later.size == before.size and every i, it in before {
+    later[i] == it or (it.card.inject == inject and it.nth == nth)
+  }
 }
 
 // The facilitator can see that a team is swamped before any count does.
@@ -161,10 +188,21 @@ fn Drill.fill_tray(edit self) {
   claim @is_up_to_date() and every inject in @script.injects { not @is_due(inject.id) }
   claim identical(@facts, old @facts) and withdraws_only_untrue_news(old self, self)
 
+  // Coming due uses one time, and returning from being put off uses none.
+  claim every it in @script.injects {
+    is_new = (old self).is_due(it.id) and not (old @timers)[it.id].is_put_off
+    @times_used(it.id) == (old self).times_used(it.id) + if is_new { 1 } else { 0 }
+  }
+
   arrivals = @script.injects.filter(it => @is_due(it.id))
   for at, inject in arrivals {
     // Only the injects that are still to be moved are overdue.
     invariant every it in @script.injects { not @is_due(it.id) or arrivals[at..].has(it) }
+    invariant every id: Id {
+      is_new = (old self).is_due(id) and not (old @timers)[id].is_put_off and not @timers.has(id)
+      @times_used(id) == (old self).times_used(id) + if is_new { 1 } else { 0 }
+        and (not @timers.has(id) or @timers.get(id) == (old @timers).get(id))
+    }
 
     if @timers.get(inject.id)?.is_put_off == false {
       @use_time(inject.id, :came_due(Card { inject: inject.id, time: @times_used(inject.id) + 1 }))
@@ -194,6 +232,8 @@ fn Drill.review_tray(edit self) {
     invariant every it in @tray {
       it.waits or @facts.allow(it.needs) or (old @tray)[at..].has(it)
     }
+
+    invariant withdraws_only_untrue_news(old self, self)
 
     match @standing(inject) {
       :offered => {}

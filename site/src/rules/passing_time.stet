@@ -55,6 +55,8 @@ fn Drill.run_due(edit self) {
 // cue another, and each has a limit, so this comes to an end. Injects come last, so that they're
 // judged by the facts that those leave.
 fn Drill.settle(edit self) {
+  claim terminates
+  claim never panics
   claim @now == old @now and identical(@responses, old @responses)
 
   // News is withdrawn only if it's untrue once the consequences have had their turns.

@@ -34,6 +34,10 @@ pub fn Reading.response_time(self) -> Int? {
 }
 
 pub type Responses { pub readonly readings: List<Reading> = [] }
+  // No two readings of an inject can be taken for each other.
+  claim every i, reading in @readings {
+    reading.nth == @readings[..i].count(it => it.card.inject == reading.card.inject) + 1
+  }
 
 pub fn Responses.new() -> Responses { Responses {} }
 

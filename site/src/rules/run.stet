@@ -171,17 +171,31 @@ pub fn Run.untick(edit self, taking: Taking, now: Moment) -> Bool {
 // Another tab may have unticked an earlier taking, so its second has to match as well as its
 // number.
 fn without(steps: [Step], taking: Taking) -> List<Step> {
-  var others = List<Step>(), time = 0
-  for step in steps {
-    if step.move == :act(taking.action) {
-      time += 1
-      if time == taking.time and step.at == taking.at { continue }
-    }
+  claim every i in 0..steps.size {
+    if is_taking(steps, i, taking) { result == steps.without(i) }
+  }
 
-    others.push(step)
+  claim result == steps or any i in 0..steps.size { is_taking(steps, i, taking) }
+
+  var others: List<Step> = steps, time = 0
+  for position, step in steps {
+    invariant time == steps[..position].count(it => it.move == :act(taking.action))
+    invariant every i in 0..position { not is_taking(steps, i, taking) }
+
+    if step.move != :act(taking.action) { continue }
+    time += 1
+    if time == taking.time and step.at == taking.at {
+      _ = others.remove(position)
+      break
+    }
   }
 
   others
+}
+
+spec fn is_taking(steps: [Step], position: Int, taking: Taking) -> Bool {
+  steps.get(position) == Step { at: taking.at, move: :act(taking.action) }
+    and steps[..position].count(it => it.move == :act(taking.action)) == taking.time - 1
 }
 
 // It's false of a run that was damaged in storage, or that a version with other rules saved.
