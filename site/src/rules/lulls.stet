@@ -46,6 +46,8 @@ pub fn Drill.end_of_lull(self) -> Seconds? {
     future.now = next
     future.run_due()
     is_eventful = future.entries[seen..].any(it => future.ends_lull(it.event))
+
+    // Someone who waits gets this far, and judges this second in the same way.
     prove Drill.sit_out_lull.reaches(next - 1 - @now)
     prove is_eventful == future.entries[seen..].any(
       entry => entry.event is :happened(_)

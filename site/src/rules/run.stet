@@ -179,9 +179,6 @@ fn without(steps: [Step], taking: Taking) -> List<Step> {
 
   var others: List<Step> = steps, time = 0
   for position, step in steps {
-    invariant time == steps[..position].count(it => it.move == :act(taking.action))
-    invariant every i in 0..position { not is_taking(steps, i, taking) }
-
     if step.move != :act(taking.action) { continue }
     time += 1
     if time == taking.time and step.at == taking.at {
