@@ -23,7 +23,7 @@ Each of these can put a wrong figure in a debrief, and the owner has chosen to k
 
 ## Using it
 
-- **Drill.** Read the briefing to the table and start the clock. Read each card aloud and press *I've read it out*. Tick off the team's actions, which change the facts. *Skip ahead* passes a dull stretch, and *Skip lulls for me* does so by itself.
+- **Drill.** Read the briefing to the table and start the clock. Read each card aloud and press *I've read it out*. Tick off the team's actions, which change the facts, and press *Again* if they repeat one. *Skip ahead* passes a dull stretch, and *Skip lulls for me* does so by itself.
 - **Debrief.** Ending a drill gives a chart, each clue's response time and the whole story with your notes, to print or to take away as Markdown.
 - **Script.** Write your own facts, actions, injects and *consequences*, which are what the pretend system does by itself. A script can be downloaded, and opened in another browser. A browser keeps one script, and asks before it replaces yours.
 - **Room screen.** This is a second tab of the same browser, for a projector. It shows the clock and only the news that has been read out.
@@ -32,11 +32,11 @@ Each of these can put a wrong figure in a debrief, and the owner has chosen to k
 
 Every action, inject and consequence has *Times at most*, from 1 to 9, which starts at 1. An inject may also have *Comes back after*, a delay of at least 0:01.
 
-- **Actions.** A taken action with times left offers *Again*. Each taking sets its facts, gives its cue and answers every unanswered clue that names it, and can be unticked by itself.
+- **Actions.** A taken action with times left offers *Again*. Each taking sets its facts, gives its cue and answers every unanswered clue that names it, and can be unticked by itself. If that takes away an earlier card that was never read, the later ones are renumbered.
 - **Consequences.** Only happening uses a time. One with times left can be cued again, except during its countdown.
-- **Injects.** Coming due uses a time, whatever then becomes of the card, and returning from *In a minute* uses none. A cue is ignored while the inject is counting down, on offer, held back, waiting or put off. Reading it starts *Comes back after*, and dropping or withdrawing it doesn't. From its second time, its title is numbered, as in "Green again (2)".
-- **Clues.** Each reading is a clue of its own. It's "Already dealt with" just if, when it's read, one of its answers is used up, or was taken after that card was cued without answering an earlier reading of the same inject.
-- **What was saved before there were repeats** opens with every limit at 1, and plays and debriefs as it did. A debrief is replayed from its moves, and **no new version may change one.**
+- **Injects.** Coming due uses a time, whatever then becomes of the card, and returning from *In a minute* uses none. A cue is ignored while the inject is counting down, on offer, held back, waiting or put off. That includes a cue from the very move or consequence that makes its card untrue, since withdrawing comes last. Reading it starts *Comes back after*, and dropping or withdrawing it doesn't. From its second time, its title is numbered, as in "Green again (2)".
+- **Clues.** Each reading is a clue of its own. It's "Already dealt with" just if, when it's read, one of its answers is used up, or was taken after that card was cued without answering an earlier reading of the same inject. Within a second, that goes by the order of events, so the taking that cues a card doesn't count as after it.
+- **What was saved before there were repeats** opens with every limit at 1, and plays and debriefs as it did. A debrief is replayed from its moves, and **no new version may change one.** A browser in which the script was never changed has none saved, and gets the new sample.
 
 ## The rules, and what's proved
 
@@ -44,25 +44,27 @@ Every action, inject and consequence has *Times at most*, from 1 to 9, which sta
 
 **Skipping ahead processes consequences in the same order as waiting would.** It's proved, for any script and from any point, that *Skip ahead* leaves exactly the drill that logging the skip and then visiting every second would, down to the order and times in its log. It stops at the first second in which a consequence happens or there's true news, and does nothing while a card is on offer.
 
-Skipping and waiting share the code that runs a single second, so those proofs can't see a mistake there. These parts of it are proved by themselves: the facts start as the script says, a cue starts just its own countdowns and restarts none, a consequence changes the facts that it lists just if its conditions hold, one that's averted isn't used up, and an inject comes due just when its countdown has run out. No second or move leaves a consequence overdue, and holding the news changes no fact. How they're put together is only tested: the order of consequences within a second, and which facts and cues follow from each move.
+Skipping and waiting share the code that runs a single second, so those proofs can't see a mistake there. These parts of it are proved by themselves: the facts start as the script says, a cue starts just its own countdowns, restarts none and passes over what's used up or still waiting to be read, a consequence changes the facts that it lists just if its conditions hold, one that's averted uses no time, and an inject comes due just when its countdown has run out. No second or move leaves a consequence overdue, and holding the news changes no fact. How they're put together is only tested: the order of consequences within a second, and which facts and cues follow from each move.
 
-**Response time is counted from when a clue was actually read out.** It's proved that a move is saved under the second that the clock shows, and that every response time runs from a saved reading to a saved action, or to a press of *Answered*. It's never negative. Until the drill ends, a card on offer can be recorded as read. An action answers just the unanswered clues that name it. No later move changes a reading's time, or a response time once it's taken, short of undoing or unticking. A reading starts the clock, which then keeps pace with the device's. The debrief's sums are only tested.
+**Nothing happens more often than its limit.** It's proved that a drill's log never has an action taken, a consequence happening or an inject coming due more often than that, and that an action with times left can be taken. Coming due uses one time, returning from *In a minute* uses none, and dropping a card starts no countdown. However consequences cue each other, their second comes to an end. That each card is read at most once, *Comes back after*, and the numbers in titles are only tested.
 
-**Undoing, unticking, pausing and the device's clock can't break those rules.** A run is saved as its moves. It's proved that, whatever is done to it and whatever the device's clock says, each of them can be made again at its own second, and the drill's clock is behind none. Undo takes back just the latest move and any time that it skipped. A run that has stopped never changes, and until then an untick is refused just if the other moves couldn't be made without that action. It's also proved, by Stet's experimental model of a page, that no control passes the run a skip of its own making, and that the page ends or deletes a drill only after a yes. That it's the drill which was asked about is only tested.
+**Response time is counted from when a clue was actually read out.** It's proved that a move is saved under the second that the clock shows, and that every response time runs from a saved reading to a saved action, or to a press of *Answered*. It's never negative. Until the drill ends, a card on offer can be recorded as read. An action answers just the unanswered clues that name it, and *Answered* or *Set aside* changes just its own reading. No later move, and so no repeat, changes a reading's time, or a response time once it's taken, short of undoing or unticking. A reading starts the clock, which then keeps pace with the device's. Which clues are "Already dealt with", and the debrief's sums, are only tested.
+
+**Undoing, unticking, pausing and the device's clock can't break those rules.** A run is saved as its moves. It's proved that, whatever is done to it and whatever the device's clock says, each of them can be made again at its own second, and the drill's clock is behind none. Undo takes back just the latest move and any time that it skipped. A run that has stopped never changes, and until then an untick removes just its own taking, and is refused just if the other moves couldn't be made without that. It's also proved, by Stet's experimental model of a page, that no control passes the run a skip of its own making, and that the page ends or deletes a drill only after a yes. That it's the drill which was asked about is only tested.
 
 **Where the proofs stop.** They cover a run that the page made. In one that was edited in storage, or saved by a version with other rules, a move that no longer applies is ignored, and the drill, its debrief and the Markdown carry a warning. Which card the R key records, noticing an absence or a clock that was set back, automatic skipping, saving, sharing between tabs, the editor and all that's drawn are only tested. That a script has no repeated or missing id is checked on every change to it, and isn't proved.
 
-The claims are in site/src/rules, beside the code that they're about, and run_rules.stet has the three rules for a whole run. Page tests read the figures back. In sittings.tests, random scripts are played with pauses, undoing, unticking, reloads and a clock that jumps back, and compared after every step with plain_drill.tests, a slow drill that shares only types with the real one. A page test can't move the page's clock, so those of a sleep or a jump move the saved times instead.
+The claims are in site/src/rules, beside the code that they're about, and run_rules.stet has the three rules for a whole run. Page tests read the figures back. In sittings.tests, random scripts are played with pauses, undoing, unticking, reloads and a clock that jumps back, and compared after every step with plain_drill.tests, a slow drill that shares only types with the real one. That old debriefs stay the same is only tested: rules/past_drills has drills that were saved before and after there were repeats, each with the Markdown that it gave. A page test can't move the page's clock, so those of a sleep or a jump move the saved times instead.
 
 ## What the brief left open
 
 - A team is swamped when three clues await an answer, or as many as the script's Setup says, or while you hold the news. Urgent news still gets through. *Answered* or *Set aside* takes a clue off the count.
-- A fact has two states. An inject that's due but untrue is withdrawn for good, unless it's set to wait. That can happen while you're reading it, and it then counts as never heard.
+- A fact has two states. An inject that's due but untrue is withdrawn, unless it's set to wait. That can happen while you're reading it, and it then counts as never heard.
 - A consequence whose conditions fail doesn't happen, unless it's cued again. Of the consequences that are due, the earliest in the script goes next, even if it has only just been cued. Injects come last in a second.
 - Response times are on the drill's clock. Skipped time counts, and the debrief says how much there was. Paused time doesn't, so reading a clue restarts a paused clock. A clue that the team had already dealt with has no response time.
-- The R key records the top card as read. If another card lost that place in the last 15 seconds, and you hadn't dealt with it, R asks for a second press.
+- The R key records the top card as read. If another card, even of the same inject, lost that place in the last 15 seconds, and you hadn't dealt with it, R asks for a second press.
 - You can't skip while a card is on offer. A skip stops at true news even if that's held back. The page skips by itself only if you ask it to, once no clue is open and 20 seconds have passed with no move, undo, untick or pause, and not while the clock is paused or the news is held.
-- An action can be unticked unless a later move depends on it. A drill that has ended can't be resumed.
+- A taking can be unticked unless a later move depends on it. A drill that has ended can't be resumed.
 - A note that you're still writing is kept through a reload, and is added when the drill ends. Undoing a note puts it back in the field.
 - The clock runs on through a reload. If the page is closed or asleep for over 15 minutes, it's paused where it was left. If the device's clock is set back, the drill's carries on, and loses at most the few seconds since the page last noted the time. It stops at 24 hours.
 - An item of the script can't be deleted while another refers to it. If another tab changes or deletes an item while you're editing it, yours is added as a new one. If two tabs change the same field of Setup, the later save wins.
