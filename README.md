@@ -23,7 +23,7 @@ Each of these can put a wrong figure in a debrief, and the owner has chosen to k
 
 ## Using it
 
-- **Drill.** Read the briefing to the table and start the clock. Read each card aloud and press *I've read it out*. Tick off the team's actions, which change the facts, and press *Again* if they repeat one. *Skip ahead* passes a dull stretch, and *Skip lulls for me* does so by itself.
+- **Drill.** Read the briefing to the table and start the clock. Read each card aloud and press *I've read it out*. Tick off the team's actions, which change the facts, and press *Again* if they repeat one. *Skip ahead* passes a dull stretch, and *Skip lulls for me* does so by itself. *Now* hurries a card.
 - **Debrief.** Ending a drill gives a chart, each clue's response time and the whole story with your notes, to print or to take away as Markdown.
 - **Script.** Write your own facts, actions, injects and *consequences*, which are what the pretend system does by itself. A script can be downloaded, and opened in another browser. A browser keeps one script, and asks before it replaces yours.
 - **Room screen.** This is a second tab of the same browser, for a projector. It shows the clock and only the news that has been read out.
@@ -37,6 +37,16 @@ Every action, inject and consequence has *Times at most*, from 1 to 9, which sta
 - **Injects.** Coming due uses a time, whatever then becomes of the card, and returning from *In a minute* uses none. A cue is ignored while the inject is counting down, on offer, held back, waiting or put off. That includes a cue from the very move or consequence that makes its card untrue, since withdrawing comes last. Reading it starts *Comes back after*, and dropping or withdrawing it doesn't. From its second time, its title is numbered, as in "Green again (2)".
 - **Clues.** Each reading is a clue of its own. It's "Already dealt with" just if, when it's read, one of its answers is used up, or was taken after that card was cued without answering an earlier reading of the same inject. Within a second, that goes by the order of events, so the taking that cues a card doesn't count as after it.
 - **What was saved before there were repeats** opens with every limit at 1, and plays and debriefs as it did. A debrief is replayed from its moves, and **no new version may change one.** A browser in which the script was never changed has none saved, and gets the new sample.
+
+## Bringing a card forward
+
+The injects under *Counting down*, and the cards that are held for a swamped team, have a *Now* button. Consequences have none. The list's "and 5 more" opens the rest.
+
+- **Untrue news can't be brought forward.** The ticket gives every inject a *Now*, but the brief says that no inject is offered that contradicts the facts, and that comes first. So the button is disabled while its row says "only if…", and the countdown goes on. A card that was brought forward is still withdrawn if it turns untrue. If it's set to wait, it waits, and is offered once it's true again, however busy the team is.
+- ***Now* offers the card at once,** even if the team is swamped or you're holding the news, and it stays until you read, drop or put it off. Other held cards stay held. It's for that once: after *In a minute* the card is held like any other, and so are the inject's later cards.
+- **An inject that was counting down** comes due at the press, uses a time, and doesn't come again at its old time. The press isn't a cue, so "Already dealt with" still goes by the cue that started the countdown.
+- **A card that was held or put off** is the same card, uses no time and keeps its "Due". A held card keeps its place among the offers. One that was put off goes below them, as it does when its minute is up.
+- **The press is a move.** It lasts through a reload, Undo takes it back, and the story has a Backstage line for it. It changes no fact and no other countdown, and neither moves the clock nor restarts a paused one. The card is timed from its reading. A taking that the press depended on can't be unticked until the press is undone.
 
 ## The rules, and what's proved
 
@@ -58,7 +68,7 @@ The claims are in site/src/rules, beside the code that they're about, and run_ru
 
 ## What the brief left open
 
-- A team is swamped when three clues await an answer, or as many as the script's Setup says, or while you hold the news. Urgent news still gets through. *Answered* or *Set aside* takes a clue off the count.
+- A team is swamped when three clues await an answer, or as many as the script's Setup says, or while you hold the news. Urgent news still gets through, and so does a card that you bring forward. *Answered* or *Set aside* takes a clue off the count.
 - A fact has two states. An inject that's due but untrue is withdrawn, unless it's set to wait. That can happen while you're reading it, and it then counts as never heard.
 - A consequence whose conditions fail doesn't happen, unless it's cued again. Of the consequences that are due, the earliest in the script goes next, even if it has only just been cued. Injects come last in a second.
 - Response times are on the drill's clock. Skipped time counts, and the debrief says how much there was. Paused time doesn't, so reading a clue restarts a paused clock. A clue that the team had already dealt with has no response time.
