@@ -27,6 +27,8 @@ pub type Drill {
   used: Map<Id, Int> = Map(),
   // The injects that are due, and haven't been read out or put aside.
   pub readonly tray: List<Inject> = [],
+  // Those in the tray that she has brought forward, and that no swamping holds back.
+  pub readonly brought_forward: Set<Id> = Set(),
   // The injects for which the team has taken an answer since they were last cued, other than one
   // that went to an earlier reading.
   forestalled: Set<Id> = Set(),

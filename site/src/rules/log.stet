@@ -12,6 +12,7 @@ pub type Event =
   | changed(State)
   | came_due(card: Card)
   | returned(card: Card)  // It had been put off for a minute.
+  | brought_forward(card: Card)
   | held_back(card: Card)
   | waiting(card: Card, unmet: State)
   | withdrawn(card: Card, unmet: State)

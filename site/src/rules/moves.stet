@@ -16,6 +16,7 @@ pub type Move =
   | skip(to: Seconds)
   | mark_repeat_answered(inject: Id, nth: Repeat)
   | set_repeat_aside(inject: Id, nth: Repeat)
+  | bring_forward(inject: Id)
 
 pub fn marking_answered(reading: Reading) -> Move {
   inject = reading.card.inject
@@ -74,6 +75,7 @@ pub fn Drill.play(edit self, move: Move) -> Bool {
     :read_out(id) => @read_out(id)
     :postpone(id) => @postpone(id)
     :drop(id) => @drop(id)
+    :bring_forward(id) => @bring_forward(id)
     :mark_answered(id) => @mark_answered(id, 1)
     :mark_repeat_answered(id, nth) => @mark_answered(id, nth)
     :set_aside(id) => @set_aside(id, 1)

@@ -17,7 +17,8 @@ pub fn Drill.is_team_idle(self) -> Bool { not @is_holding and @responses.awaited
 
 pub fn Drill.standing(self, inject: Inject) -> Standing {
   if @facts.unmet(inject.needs) is some(need) { return :untrue(need) }
-  if @is_swamped() and not inject.is_urgent { :held_back } else { :offered }
+  gets_through = inject.is_urgent or @brought_forward.has(inject.id)
+  if @is_swamped() and not gets_through { :held_back } else { :offered }
 }
 
 // The injects to read out now, in the order that they came due. This is worked out afresh from the
@@ -28,15 +29,18 @@ pub fn Drill.offered(self) -> List<Inject> {
     every need in inject.needs { @facts.in_trouble.has(need.fact) == need.is_trouble }
   }
 
-  // A swamped team gets only urgent news.
+  // A swamped team gets only urgent news, and the cards that were brought forward.
   claim if @is_swamped() {
-    every inject in result { inject.is_urgent }
+    every inject in result { inject.is_urgent or @brought_forward.has(inject.id) }
   }
 
   // Only what's due is offered, and nothing else keeps that back.
   claim every inject in result { @tray.has(inject) }
   claim every inject in @tray {
-    if @facts.allow(inject.needs) and (inject.is_urgent or not @is_swamped()) { result.has(inject) }
+    if @facts.allow(inject.needs)
+        and (inject.is_urgent or @brought_forward.has(inject.id) or not @is_swamped()) {
+      result.has(inject)
+    }
   }
 
   @tray.filter(inject => @standing(inject) is :offered)
@@ -90,13 +94,33 @@ pub fn Drill.read_out(edit self, id: Id) -> Bool {
   }
 
   inject = @offered().first_where(it => it.id == id) else return false
-  @tray.retain(it => it.id != id)
+  @take_from_tray(id)
   is_dealt_with = @forestalled.has(id) or inject.answers.any(it => not @has_times_left(it))
   @responses.begin(@card(id), inject.answers, is_dealt_with, @now)
   @record(:read_out(@card(id)))
   if inject.comes_back_after is some(interval) { @start_timer(id, interval) }
   @start_timers(:reading(id))
   @settle()
+  true
+}
+
+// Whether it's an inject that's counting down or held back. Untrue news is never offered, so that
+// can't be brought forward.
+pub fn Drill.can_bring_forward(self, id: Id) -> Bool {
+  if @script.consequences.any(it => it.id == id) { return false }
+  if @tray.first_where(it => it.id == id) is some(inject) { return @standing(inject) is :held_back }
+  @timers.has(id) and @script.inject(id) is some(inject) and @facts.allow(inject.needs)
+}
+
+// Offers the card at once, however busy the team is or gets.
+pub fn Drill.bring_forward(edit self, id: Id) -> Bool {
+  if not @can_bring_forward(id) { return false }
+  if not @tray.any(it => it.id == id) {
+    @come_due(copy (@script.inject(id) else panic("Only an inject can be brought forward.")))
+  }
+
+  @brought_forward.add(id)
+  @record(:brought_forward(@card(id)))
   true
 }
 
@@ -172,9 +196,11 @@ pub fn Drill.hold_news(edit self, is_holding: Bool) -> Bool {
   true
 }
 
-fn Drill.take_from_tray(edit self, id: Id) -> Bool {
-  position = @tray.find_where(it => it.id == id) else return false
-  _ = @tray.remove(position)
+// Every card leaves by this way, so that it's brought forward only for that once.
+fn Drill.take_from_tray(edit self, id: Id) -> ignorable Bool {
+  if not @tray.any(it => it.id == id) { return false }
+  @tray.retain(it => it.id != id)
+  @brought_forward.swap_remove(id)
   true
 }
 
@@ -204,22 +230,35 @@ fn Drill.fill_tray(edit self) {
         and (not @timers.has(id) or @timers.get(id) == (old @timers).get(id))
     }
 
-    if @timers.get(inject.id)?.is_put_off == false {
-      @use_time(inject.id, :came_due(Card { inject: inject.id, time: @times_used(inject.id) + 1 }))
-    } else {
-      @timers.swap_remove(inject.id)
-      @record(:returned(@card(inject.id)))
-    }
-
-    @tray.push(inject)
+    @come_due(inject)
   }
+}
+
+// Ends the inject's countdown, and puts its card last in the tray.
+fn Drill.come_due(edit self, inject: Inject) {
+  proved require @script.injects.has(inject)
+    and not @script.consequences.any(it => it.id == inject.id)
+
+  if @timers.get(inject.id)?.is_put_off == false {
+    @use_time(inject.id, :came_due(Card { inject: inject.id, time: @times_used(inject.id) + 1 }))
+  } else {
+    @timers.swap_remove(inject.id)
+    @record(:returned(@card(inject.id)))
+  }
+
+  @tray.push(inject)
 }
 
 // Withdraws what's untrue and won't wait, and records the first time that each card is kept back.
 fn Drill.review_tray(edit self) {
   claim every inject in @tray { inject.waits or @facts.allow(inject.needs) }
   claim withdraws_only_untrue_news(old self, self)
-  claim identical(self, Drill { ..old self, tray: @tray, entries: @entries })
+  claim identical(self, Drill {
+    ..old self,
+    tray: @tray,
+    brought_forward: @brought_forward,
+    entries: @entries,
+  })
 
   // Nothing else leaves the tray. It goes by id, and a script with a repeated id is refused.
   claim every inject in old @tray {
@@ -240,7 +279,7 @@ fn Drill.review_tray(edit self) {
       :held_back => @record_once(:held_back(@card(inject.id)))
       :untrue(need) if inject.waits => @record_once(:waiting(@card(inject.id), need))
       :untrue(need) => {
-        @tray.retain(it => it.id != inject.id)
+        @take_from_tray(inject.id)
         @record(:withdrawn(@card(inject.id), need))
       }
     }

@@ -25,6 +25,8 @@ pub data PlainDrill {
   spent: List<Id> = [],
   pile: List<Inject> = [],
   put_off: List<Id> = [],
+  // The inject and number of each card that's had its Now, and hasn't been put off since.
+  hurried: List<(Id, Int)> = [],
   // Each card's inject, its number, and when it first came due.
   dealt: List<(Id, Int, Int)> = [],
   heard: List<Heard> = [],
@@ -45,7 +47,10 @@ pub fn PlainDrill.new(script: Script) -> PlainDrill {
 
 pub fn PlainDrill.offered(self) -> List<Id> {
   is_swamped = @is_holding or @heard.count(it => it.is_open) >= @script.capacity
-  @pile.filter(it => @are_true(it.needs) and (it.is_urgent or not is_swamped)).map(it => it.id)
+  @pile
+    .filter(it => @are_true(it.needs))
+    .filter(it => it.is_urgent or not is_swamped or @hurried.has((it.id, @times(it.id))))
+    .map(it => it.id)
 }
 
 pub fn PlainDrill.wait_until(edit self, end: Int) {
@@ -112,7 +117,19 @@ pub fn PlainDrill.play(edit self, move: Move) -> Bool {
       if move is :postpone(_) {
         @countdowns[id] = 60
         @put_off.push(id)
+        @hurried.retain(it => it.0 != id)
       }
+    }
+    :bring_forward(id) => {
+      inject = copy (@script.injects.first_where(it => it.id == id) else return false)
+      is_held = @pile.has(inject) and not @offered().has(id)
+      if not @are_true(inject.needs) or not (is_held or @countdowns.has(id)) { return false }
+      if not is_held {
+        @countdowns[id] = 0
+        @run_round()
+      }
+
+      @hurried.push((id, @times(id)))
     }
     :mark_answered(id) => return @close(id, 1, true)
     :mark_repeat_answered(id, nth) => return @close(id, nth, true)

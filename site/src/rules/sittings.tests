@@ -77,7 +77,7 @@ fn some_deed(edit rng: random.Rng, plain: PlainDrill) -> Deed {
   card = plain.offered().first() else (30 + rng.below(3))
   inject = 30 + rng.below(3)
   clue = plain.heard.last()?.inject else inject
-  match rng.below(100) {
+  match rng.below(112) {
     0..=13 => :play(:act(10 + rng.below(3)))
     14..=27 => :play(:read_out(card))
     28..=31 => :play(:read_out(inject))
@@ -96,6 +96,8 @@ fn some_deed(edit rng: random.Rng, plain: PlainDrill) -> Deed {
     90..=92 => :resume
     93..=96 => :set_clock_back(700ms * rng.below(100))
     97..=98 => :reload
+    99..=109 => :play(:bring_forward(inject))
+    110 => :play(:bring_forward(20 + rng.below(3)))
     else => :stop
   }
 }

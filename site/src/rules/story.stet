@@ -34,6 +34,7 @@ fn line_for(drill: Drill, entry: Entry) -> Line? {
     :waiting(card, need) =>
       (:backstage, "Delayed “{card_title(script, card)}” ({state_text(script, need.opposite())})")
     :held_back(card) => (:backstage, "Held “{card_title(script, card)}” from a swamped team")
+    :brought_forward(card) => (:backstage, "Brought “{card_title(script, card)}” forward")
     :postponed(card) => (:backstage, "Put off “{card_title(script, card)}” for a minute")
     :dropped(card) => (:backstage, "Dropped “{card_title(script, card)}”")
     :set_aside(card) => (:backstage, "Set aside “{card_title(script, card)}”")

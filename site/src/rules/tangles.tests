@@ -59,7 +59,7 @@ pub fn some_script(edit rng: random.Rng) -> Script {
 
 fn some_move(edit rng: random.Rng, drill: Drill) -> Move {
   inject = 30 + rng.below(3)
-  match rng.below(12) {
+  match rng.below(14) {
     0 | 1 => :act(10 + rng.below(3))
     2 => :postpone(inject)
     3 => :drop(inject)
@@ -67,6 +67,7 @@ fn some_move(edit rng: random.Rng, drill: Drill) -> Move {
     5 => :set_aside(inject)
     6 => :hold_news(rng.below(2) == 0)
     7 | 8 => :skip(drill.end_of_lull() else 0)
+    9 | 10 => :bring_forward(inject)
     else => :read_out(inject)
   }
 }

@@ -48,6 +48,7 @@ pub fn move_text(drill: Drill, move: Move) -> Text {
     :read_out(id) => "reading “{last_handled(drill, id)}”"
     :postpone(id) => "putting off “{last_handled(drill, id)}”"
     :drop(id) => "dropping “{last_handled(drill, id)}”"
+    :bring_forward(id) => "bringing “{last_handled(drill, id)}” forward"
     :mark_answered(id) | :mark_repeat_answered(id, _) => "answering “{last_handled(drill, id)}”"
     :set_aside(id) | :set_repeat_aside(id, _) => "setting aside “{last_handled(drill, id)}”"
     :hold_news(true) => "holding the news"
@@ -63,6 +64,7 @@ fn last_handled(drill: Drill, inject: Id) -> Text {
     if entry.event is :read_out(card)
           | :postponed(card)
           | :dropped(card)
+          | :brought_forward(card)
           | :marked_answered(card)
           | :set_aside(card)
         and card.inject == inject {
