@@ -74,6 +74,17 @@ test "what's counting down is listed soonest first" {
   expect tab.is_visible("and 6 more")
 }
 
+test "the rest of what's counting down opens, stays open as the clock runs, and closes" {
+  tab = start_drill()
+  tab.click("and 4 more")
+  wait(10s)
+  expect tab.texts(css(".upcoming time"))
+    == ["1:05", "2:20", "3:50", "4:50", "6:20", "6:50", "8:20", "9:20", "11:50", "14:50"]
+  expect tab.attribute("Show fewer", "aria-expanded") == "true"
+  tab.click("Show fewer")
+  expect tab.count(css(".upcoming time")) == 6 and tab.is_focused("and 4 more")
+}
+
 test "a clue's stopwatch starts when it's read, and stops at the action that answers it" {
   tab = start_drill()
   wait(40s)

@@ -22,20 +22,25 @@ pub view FactList(drill: Drill) {
 }
 
 pub view UpcomingList(drill: Drill) {
+  var shows_all = false
   live upcoming = outlook.upcoming(drill)
 
   <section>
     <h2 class="eyebrow">"Counting down"</h2>
     <ul class="panel upcoming">
       if @upcoming.is_empty() { <li class="muted">"Nothing is scheduled."</li> }
-      for position, item in @upcoming if position < most_upcoming {
+      for position, item in @upcoming if @shows_all or position < most_upcoming {
         <li class.muted={not item.is_true_now}>
           <time>{clock_text(item.due_in)}</time>
           <div><span>{item.title}</span><small>{item.detail}</small></div>
         </li>
       }
       if @upcoming.size > most_upcoming {
-        <li class="muted">"and {@upcoming.size - most_upcoming} more"</li>
+        <li>
+          <button class="link" aria-expanded={@shows_all} on.click={@shows_all = not @shows_all}>
+            if @shows_all { "Show fewer" } else { "and {@upcoming.size - most_upcoming} more" }
+          </button>
+        </li>
       }
     </ul>
   </section>
