@@ -21,9 +21,25 @@ pub fn wait_until(tab: BrowserTab, time: Str) {
   expect clock(tab) == time
 }
 
+pub fn click_at(tab: BrowserTab, time: Str, control: Str) {
+  wait_until(tab, time)
+  tab.click(control)
+}
+
+pub fn read_at(tab: BrowserTab, time: Str, title: Str) {
+  wait_until(tab, time)
+  read_out(tab, title)
+}
+
 pub fn end_drill(tab: BrowserTab) {
   tab.click("End drill")
   tab.click("End and debrief")
+}
+
+// Ends the drill, and gives the debrief's rows for one inject.
+pub fn debrief_rows(tab: BrowserTab, title: Str) -> List<Text> {
+  end_drill(tab)
+  tab.texts(css("tbody td")).chunks(5).map(it => it.join(" | ")).filter(it => it.starts_with(title))
 }
 
 // Each comment gives the time on the drill's clock.

@@ -1,6 +1,8 @@
 // Drills of the sample in which things happen more than once. Cards that aren't named go unread.
 import test_tabs { BrowserTab, css, open_tab }
-import ./facilitator { end_drill, on_offer, read_out, start_drill, wait_until }
+import ./facilitator {
+  click_at, debrief_rows, end_drill, on_offer, read_at, start_drill, wait_until,
+}
 import ./rules/past_drills { past_file }
 
 with test_tabs
@@ -8,25 +10,9 @@ with test_tabs
 const refund = "Refund the double charges"
 const boss = "The boss has heard"
 
-fn click_at(tab: BrowserTab, time: Str, control: Str) {
-  wait_until(tab, time)
-  tab.click(control)
-}
-
-fn read_at(tab: BrowserTab, time: Str, title: Str) {
-  wait_until(tab, time)
-  read_out(tab, title)
-}
-
 fn open_clues(tab: BrowserTab) -> List<Text> { tab.texts(css(".open-clue strong")) }
 
 fn is_owed(tab: BrowserTab) -> Bool { tab.texts(css(".facts .trouble")).has("owed back") }
-
-// Ends the drill, and gives the debrief's rows for one inject.
-fn debrief_rows(tab: BrowserTab, title: Str) -> List<Text> {
-  end_drill(tab)
-  tab.texts(css("tbody td")).chunks(5).map(it => it.join(" | ")).filter(it => it.starts_with(title))
-}
 
 test "after two relapses and a rollback, each alarm has its own time, and the monitor says it's over" {
   set_time_limit(2m)

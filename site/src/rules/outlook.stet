@@ -7,7 +7,14 @@ import ./wording { card_title, numbered, state_text }
 // A withdrawal stays in sight for this many seconds, so that no card just vanishes.
 const withdrawal_notice = 45
 
-pub data Upcoming { key id: Id, title: Text, due_in: Int, detail: Text, is_true_now: Bool }
+pub data Upcoming {
+  key id: Id,
+  title: Text,
+  due_in: Int,
+  detail: Text,
+  is_true_now: Bool,
+  is_inject: Bool,
+}
 
 pub data KeptBack { key card: Card, title: Text, reason: Text, is_withdrawn: Bool = false }
 
@@ -36,7 +43,8 @@ fn countdown(drill: Drill, id: Id, title: Str, kind: Str, needs: [State]) -> Upc
     kind
   }
 
-  Upcoming { id, title, due_in: due - drill.now, detail, is_true_now: unmet is none }
+  is_inject = drill.script.inject(id) is not none
+  Upcoming { id, title, due_in: due - drill.now, detail, is_true_now: unmet is none, is_inject }
 }
 
 pub fn kept_back(drill: Drill) -> List<KeptBack> {

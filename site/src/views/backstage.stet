@@ -2,6 +2,7 @@
 import ../rules/drill { Drill }
 import ../rules/outlook
 import ../rules/seconds { clock_text }
+import ./now_button { NowButton }
 
 const most_upcoming = 6
 
@@ -33,6 +34,9 @@ pub view UpcomingList(drill: Drill) {
         <li class.muted={not item.is_true_now}>
           <time>{clock_text(item.due_in)}</time>
           <div><span>{item.title}</span><small>{item.detail}</small></div>
+          if item.is_inject {
+            <NowButton inject={item.id} title={item.title} disabled={not item.is_true_now}/>
+          }
         </li>
       }
       if @upcoming.size > most_upcoming {

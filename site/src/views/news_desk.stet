@@ -6,6 +6,7 @@ import ../rules/script { Inject }
 import ../rules/seconds { clock_text }
 import ../rules/wording { numbered }
 import ../state/session
+import ./now_button { NowButton }
 import ./open_clues { OpenClues }
 import ./parts { CueCard }
 
@@ -19,7 +20,7 @@ pub view NewsDesk(drill: Drill) {
     </div>
     if drill.offered().is_empty() { <Lull drill={drill}/> }
   </section>
-  <KeptBackList items={outlook.kept_back(drill)}/>
+  <KeptBackList drill={drill} items={outlook.kept_back(drill)}/>
   <OpenClues drill={drill}/>
 }
 
@@ -83,7 +84,7 @@ view Lull(drill: Drill) {
   </div>
 }
 
-view KeptBackList(items: [KeptBack]) {
+view KeptBackList(drill: Drill, items: [KeptBack]) {
   if items.is_empty() { return }
   <section>
     <h2 class="eyebrow">"Kept from the team"</h2>
@@ -95,6 +96,9 @@ view KeptBackList(items: [KeptBack]) {
             <span class.withdrawn={item.is_withdrawn}>{item.title}</span>
             <small>{item.reason}</small>
           </div>
+          if not item.is_withdrawn and drill.can_bring_forward(item.card.inject) {
+            <NowButton inject={item.card.inject} title={item.title}/>
+          }
         </li>
       }
     </ul>
