@@ -50,6 +50,14 @@ pub type Drill {
     @timers.get(it.id)?.is_put_off != true and not @tray.any(inject => inject.id == it.id)
   }
 
+  // Being brought forward ends when the card leaves the tray, so a later one can't inherit it.
+  claim every id in @brought_forward { @tray.any(it => it.id == id) }
+
+  // Nothing but Now brings a card forward.
+  claim every method except [bring_forward, play] {
+    every id in @brought_forward { (old @brought_forward).has(id) }
+  }
+
   // No clue is read in the future, or answered before it was read.
   claim every reading in @responses.readings {
     reading.at <= @now and if reading.outcome is :answered(at, _) { reading.at <= at <= @now }

@@ -39,7 +39,28 @@ pub fn Drill.play(edit self, move: Move) -> Bool {
     :act(id) =>
       result == ((old self).has_times_left(id) and old @script.actions.any(it => it.id == id))
     :skip(to) => result == (to > old @now)
+    :bring_forward(id) => result == (old self).can_bring_forward(id)
     else => true
+  }
+
+  // Now offers its card, and no other move brings one forward.
+  claim if result and move is :bring_forward(id) { @offered().any(it => it.id == id) }
+  claim every id in @brought_forward {
+    (old @brought_forward).has(id) or move == :bring_forward(id)
+  }
+
+  // It stays so until she puts it away or it's untrue. run_due says that of each second of a skip.
+  claim every id in old @brought_forward {
+    @is_forward_or_untrue(id) or match move {
+      :read_out(it) | :postpone(it) | :drop(it) => it == id
+      :skip(_) => true
+      else => false
+    }
+  }
+
+  // Now is for that once.
+  claim if result and move is :read_out(id) | :postpone(id) | :drop(id) {
+    not @brought_forward.has(id)
   }
 
   // Only a skip moves the clock.

@@ -47,6 +47,7 @@ fn Drill.is_due(self, id: Id) -> Bool { @timers.get(id) is some(timer) and timer
 fn Drill.run_due(edit self) {
   claim @now == old @now and identical(@responses, old @responses)
   claim if not (old self).has_due(@now) { identical(self, old self) }
+  claim every id in old @brought_forward { @is_forward_or_untrue(id) }
 
   if @has_due(@now) { @settle() }
 }
@@ -62,6 +63,9 @@ fn Drill.settle(edit self) {
   // News is withdrawn only if it's untrue once the consequences have had their turns.
   claim withdraws_only_untrue_news(old self, self)
   claim if (old self).is_up_to_date() { identical(@facts, old @facts) }
+
+  // However busy the team is, a true card that was brought forward stays so.
+  claim every id in old @brought_forward { @is_forward_or_untrue(id) }
 
   // Nothing is left overdue, and no inject stays in the tray while it's untrue, unless it waits.
   claim @is_up_to_date()

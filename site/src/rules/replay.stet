@@ -7,6 +7,11 @@ spec fn replayed(script: Script, steps: [Step]) -> Drill? {
     identical(drill.script, script) and drill.now == end_of(steps)
   }
 
+  // No card gets past a swamped team as brought forward unless Now was pressed on its inject.
+  claim if result is some(drill) {
+    every id in drill.brought_forward { steps.any(it => it.move == :bring_forward(id)) }
+  }
+
   last = steps.last() else return at_start(script)
   after_step(try replayed(script, steps[..steps.size - 1]), last)
 }

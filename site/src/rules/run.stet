@@ -102,6 +102,9 @@ pub fn Run.play(edit self, move: Move, now: Moment) -> Bool {
 
   claim if result and move is :read_out(_) { @watch == :running(now) }
 
+  // No other move restarts a paused clock.
+  claim if old @watch is :paused and move is not :read_out(_) { @watch is :paused }
+
   var drill = @drill_at(@time(now))
   at = drill.now
   if @watch is :stopped or not drill.play(move) { return false }

@@ -19,6 +19,11 @@ pub proof fn only_true_news_was_read(run: Run, position: Int, id: Id) {
 
     // It could be read, so it was on offer, and all that's on offer is true.
     prove any inject in drill.offered() { inject.id == id }
+    prove every inject in drill.offered() {
+      run.script.injects.has(inject) and drill.facts.allow(inject.needs)
+    }
+
+    prove any inject in run.script.injects { inject.id == id and drill.facts.allow(inject.needs) }
   }
 }
 
