@@ -277,6 +277,8 @@ fn Drill.fill_tray(edit self) {
 
   arrivals = @script.injects.filter(it => @is_due(it.id))
   for at, inject in arrivals {
+    invariant @tray == old @tray + arrivals[..at]
+
     // Only the injects that are still to be moved are overdue.
     invariant every it in @script.injects { not @is_due(it.id) or arrivals[at..].has(it) }
     invariant every id: Id {
