@@ -50,13 +50,15 @@ The injects under *Counting down*, and the cards that are held for a swamped tea
 
 ## The rules, and what's proved
 
-**No inject is offered that contradicts the current facts.** It's proved that an offered inject is one of the script's own, that every fact which it depends on holds, and that no two offers disagree about a fact. Whatever a run has on record as read out was true at that second, even after undoing or unticking. A swamped team is offered only urgent news, and nothing else keeps back a true inject that's due. News is logged as withdrawn only if it's untrue once that second's consequences have had their turns. The page goes by the facts that the author listed, and can't judge an inject's words.
+**No inject is offered that contradicts the current facts.** It's proved that an offered inject is one of the script's own, that every fact which it depends on holds, and that no two offers disagree about a fact. Whatever a run has on record as read out was true at that second, even after undoing or unticking. A swamped team is offered only urgent news and the cards that you've brought forward, and nothing else keeps back a true inject that's due. News is logged as withdrawn only if it's untrue once that second's consequences have had their turns. The page goes by the facts that the author listed, and can't judge an inject's words.
 
 **Skipping ahead processes consequences in the same order as waiting would.** It's proved, for any script and from any point, that *Skip ahead* leaves exactly the drill that logging the skip and then visiting every second would, down to the order and times in its log. It stops at the first second in which a consequence happens or there's true news, and does nothing while a card is on offer.
 
-Skipping and waiting share the code that runs a single second, so those proofs can't see a mistake there. These parts of it are proved by themselves: the facts start as the script says, a cue starts just its own countdowns, restarts none and passes over what's used up or still waiting to be read, a consequence changes the facts that it lists just if its conditions hold, one that's averted uses no time, and an inject comes due just when its countdown has run out. No second or move leaves a consequence overdue, and holding the news changes no fact. How they're put together is only tested: the order of consequences within a second, and which facts and cues follow from each move.
+Skipping and waiting share the code that runs a single second, so those proofs can't see a mistake there. These parts of it are proved by themselves: the facts start as the script says, a cue starts just its own countdowns, restarts none and passes over what's used up or still waiting to be read, a consequence changes the facts that it lists just if its conditions hold, one that's averted uses no time, and, apart from *Now*, an inject comes due just when its countdown has run out. No second or move leaves a consequence overdue, and holding the news changes no fact. How they're put together is only tested: the order of consequences within a second, and which facts and cues follow from each move.
 
 **Nothing happens more often than its limit.** It's proved that a drill's log never has an action taken, a consequence happening or an inject coming due more often than that, and that an action with times left can be taken. Coming due uses one time, returning from *In a minute* uses none, and dropping a card starts no countdown. However consequences cue each other, their second comes to an end. That each card is read at most once, *Comes back after*, and the numbers in titles are only tested.
+
+***Now* hurries one card, for that once.** It's proved that any true inject that's counting down or held can be brought forward, that it's then on offer, and that an untrue one can't be. The press changes no fact, clue or other countdown, offers no other card, and neither moves the clock nor restarts it. A new card uses one time and loses its countdown, and one that was held or put off uses none. Nothing but *Now* brings a card forward. Reading, dropping or putting it off ends that, and no other move or second does while the card is true. Which rows have the button, the order of the offers, the debrief's "Due", the story's line, and that a drill with no *Now* is as it was, are only tested.
 
 **Response time is counted from when a clue was actually read out.** It's proved that a move is saved under the second that the clock shows, and that every response time runs from a saved reading to a saved action, or to a press of *Answered*. It's never negative. Until the drill ends, a card on offer can be recorded as read. An action answers just the unanswered clues that name it, and *Answered* or *Set aside* changes just its own reading. No later move, and so no repeat, changes a reading's time, or a response time once it's taken, short of undoing or unticking. A reading starts the clock, which then keeps pace with the device's. Which clues are "Already dealt with", and the debrief's sums, are only tested.
 
@@ -64,7 +66,7 @@ Skipping and waiting share the code that runs a single second, so those proofs c
 
 **Where the proofs stop.** They cover a run that the page made. In one that was edited in storage, or saved by a version with other rules, a move that no longer applies is ignored, and the drill, its debrief and the Markdown carry a warning. Which card the R key records, noticing an absence or a clock that was set back, automatic skipping, saving, sharing between tabs, the editor and all that's drawn are only tested. That a script has no repeated or missing id is checked on every change to it, and isn't proved.
 
-The claims are in site/src/rules, beside the code that they're about, and run_rules.stet has the three rules for a whole run. Page tests read the figures back. In sittings.tests, random scripts are played with pauses, undoing, unticking, reloads and a clock that jumps back, and compared after every step with plain_drill.tests, a slow drill that shares only types with the real one. That old debriefs stay the same is only tested: rules/past_drills has drills that were saved before and after there were repeats, each with the Markdown that it gave. A page test can't move the page's clock, so those of a sleep or a jump move the saved times instead.
+The claims are in site/src/rules, beside the code that they're about, and run_rules.stet has the three rules for a whole run. Page tests read the figures back. In sittings.tests, random scripts are played with pauses, undoing, unticking, reloads and a clock that jumps back, and compared after every step with plain_drill.tests, a slow drill that shares only types with the real one. That old debriefs stay the same is only tested: rules/past_drills has drills that were saved before there were repeats, with repeats and with *Now*, each with the Markdown that it gave. A page test can't move the page's clock, so those of a sleep or a jump move the saved times instead.
 
 ## What the brief left open
 
