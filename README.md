@@ -50,23 +50,94 @@ The injects under *Counting down*, and the cards that are held for a swamped tea
 
 ## The rules, and what's proved
 
-**No inject is offered that contradicts the current facts.** It's proved that an offered inject is one of the script's own, that every fact which it depends on holds, and that no two offers disagree about a fact. Whatever a run has on record as read out was true at that second, even after undoing or unticking. A swamped team is offered only urgent news and the cards that you've brought forward, and nothing else keeps back a true inject that's due. News is logged as withdrawn only if it's untrue once that second's consequences have had their turns. The page goes by the facts that the author listed, and can't judge an inject's words.
+### No inject is offered that contradicts the current facts
 
-**Skipping ahead processes consequences in the same order as waiting would.** It's proved, for any script and from any point, that *Skip ahead* leaves exactly the drill that logging the skip and then visiting every second would, down to the order and times in its log. It stops at the first second in which a consequence happens or there's true news, and does nothing while a card is on offer.
+Proved:
+- An inject on offer is one of the script's own, and every fact that it depends on holds. No two offers disagree about a fact.
+- Whatever is on record as read out was true at that second, even after undoing or unticking.
+- A true card that's due is on offer, unless the team is swamped. Then just the urgent cards and those that you've brought forward are.
+- News is withdrawn only if it's untrue after that second's consequences.
 
-Skipping and waiting share the code that runs a single second, so those proofs can't see a mistake there. These parts of it are proved by themselves: the facts start as the script says, a cue starts just its own countdowns, restarts none and passes over what's used up or still waiting to be read, a consequence changes the facts that it lists just if its conditions hold, one that's averted uses no time, and, apart from *Now*, an inject comes due just when its countdown has run out. No second or move leaves a consequence overdue, and holding the news changes no fact. How they're put together is only tested: the order of consequences within a second, and which facts and cues follow from each move.
+Only tested: that *Hold the news* holds it, that a card returns from *In a minute*, and that reading, dropping or putting off one card loses no other.
 
-**Nothing happens more often than its limit.** It's proved that a drill's log never has an action taken, a consequence happening or an inject coming due more often than that, and that an action with times left can be taken. Coming due uses one time, returning from *In a minute* uses none, and dropping a card starts no countdown. However consequences cue each other, their second comes to an end. That each card is read at most once, *Comes back after*, and the numbers in titles are only tested.
+The page goes by the facts that the author listed, and can't judge an inject's words.
 
-***Now* hurries one card, for that once.** It's proved that any true inject that's counting down or held can be brought forward, that it's then on offer, and that an untrue one can't be. The press changes no fact, clue or other countdown, offers no other card, and neither moves the clock nor restarts it. A new card uses one time and loses its countdown, and one that was held or put off uses none. Nothing but *Now* brings a card forward. Reading, dropping or putting it off ends that, and no other move or second does while the card is true. Which rows have the button, the order of the offers, the debrief's "Due", the story's line, and that a drill with no *Now* is as it was, are only tested.
+### Skipping ahead processes consequences in the same order as waiting would
 
-**Response time is counted from when a clue was actually read out.** It's proved that a move is saved under the second that the clock shows, and that every response time runs from a saved reading to a saved action, or to a press of *Answered*. It's never negative. Until the drill ends, a card on offer can be recorded as read. An action answers just the unanswered clues that name it, and *Answered* or *Set aside* changes just its own reading. No later move, and so no repeat, changes a reading's time, or a response time once it's taken, short of undoing or unticking. A reading starts the clock, which then keeps pace with the device's. Which clues are "Already dealt with", and the debrief's sums, are only tested.
+Proved:
+- For any script and from any point, *Skip ahead* leaves the same drill as waiting would, with the same events at the same times. All that it adds is a line saying that you skipped.
+- It stops at the first second in which a consequence happens or there's true news, and does nothing while a card is on offer.
+- No consequence is left overdue, and holding the news changes no fact.
 
-**Undoing, unticking, pausing and the device's clock can't break those rules.** A run is saved as its moves. It's proved that, whatever is done to it and whatever the device's clock says, each of them can be made again at its own second, and the drill's clock is behind none. Undo takes back just the latest move and any time that it skipped. A run that has stopped never changes, and until then an untick removes just its own taking, and is refused just if the other moves couldn't be made without that. It's also proved, by Stet's experimental model of a page, that no control passes the run a skip of its own making, and that the page ends or deletes a drill only after a yes. That it's the drill which was asked about is only tested.
+Skipping and waiting share the code that runs one second, so a mistake there would be in both. These pieces of it are proved, each by itself:
+- The facts start as the script says.
+- A cue starts just its own countdowns, and restarts none. It passes over what's used up or still waiting to be read.
+- A consequence changes the facts that it lists if its conditions hold. Otherwise it changes none, and doesn't count toward its limit.
+- Apart from *Now*, an inject comes due exactly when its countdown runs out.
 
-**Where the proofs stop.** They cover a run that the page made. In one that was edited in storage, or saved by a version with other rules, a move that no longer applies is ignored, and the drill, its debrief and the Markdown carry a warning. Which card the R key records, noticing an absence or a clock that was set back, automatic skipping, saving, sharing between tabs, the editor and all that's drawn are only tested. That a script has no repeated or missing id is checked on every change to it, and isn't proved.
+Only tested: how those pieces fit together. That includes the order of consequences within a second, and which facts and cues follow from each move.
 
-The claims are in site/src/rules, beside the code that they're about, and run_rules.stet has the three rules for a whole run. Page tests read the figures back. In sittings.tests, random scripts are played with pauses, undoing, unticking, reloads and a clock that jumps back, and compared after every step with plain_drill.tests, a slow drill that shares only types with the real one. That old debriefs stay the same is only tested: rules/past_drills has drills that were saved before there were repeats, with repeats and with *Now*, each with the Markdown that it gave. A page test can't move the page's clock, so those of a sleep or a jump move the saved times instead.
+### Nothing happens more often than its limit
+
+Proved:
+- No action is taken, consequence happens or inject comes due more often than its *Times at most*. An action that's under its limit can be taken.
+- Coming due counts once toward the limit, and returning from *In a minute* doesn't count. Dropping a card starts no countdown.
+- Consequences that cue each other can't loop forever.
+
+Only tested: that each card is read at most once, *Comes back after*, and the numbers in titles.
+
+### *Now* hurries one card, for that once
+
+Proved:
+- Any true inject that's counting down or held can be brought forward, and is then on offer. An untrue one can't be.
+- The press changes no fact, clue or other countdown, and offers no other card. It doesn't move the clock, or restart a paused one.
+- A new card loses its countdown, and counts once toward its limit. A card that was held or put off doesn't count again.
+- Nothing but *Now* brings a card forward. While the card is true, it stays on offer until you read, drop or put it off. After that, the press has no more effect on what's held.
+
+Only tested: which rows have the button, the order of the offers, and that a drill with no *Now* plays as it did before.
+
+### Response time is counted from when a clue was actually read out
+
+Proved:
+- Each move is saved under the second that the drill's clock shows. Until the drill ends, a card on offer can be recorded as read.
+- A response time runs from a saved reading to a saved action, or to a press of *Answered*. It's never negative.
+- An action answers just the unanswered clues that name it. *Answered* or *Set aside* changes just its own clue.
+- Once a reading or a response has its time, only undoing or unticking can change it.
+- A reading starts the clock. Between presses, a running clock keeps pace with the device's.
+
+Only tested: that other presses leave the clock running and lose it no time, and which clues are "Already dealt with".
+
+### Undoing, unticking and pausing can't break those rules
+
+A drill is saved as its moves, and is replayed from them.
+
+Proved:
+- Whatever you do, and whatever the device's clock says, every saved move can be replayed at its own second. The drill's clock is never earlier than a move.
+- Undo takes back just the latest move, and any time that it skipped.
+- An untick removes just its own taking. Until the drill ends, it's refused only if the other moves couldn't be made without that taking.
+- A drill that has ended never changes.
+- No control skips to a time of its own choosing, and the page ends or deletes a drill only after a yes. These two rest on Stet's experimental model of a page.
+
+Only tested: that the drill which is ended or deleted is the one that you were asked about.
+
+### Where the proofs stop
+
+These are only tested too:
+- **The clock after a gap.** The page has to notice a long absence, or a device's clock that was set back. If it gets that wrong, the drill's clock is wrong, and so are the response times.
+- **The debrief and the Markdown,** with their rows, "Due", sums and story, and that old debriefs stay the same.
+- **The rest of the page:** which card a button or the R key acts on, automatic skipping, saving, sharing between tabs, the editor and all that's drawn.
+
+That a script has no repeated or missing id is checked on every change to it, and isn't proved. Most of the proofs say nothing of code that panics or hangs.
+
+The proofs cover drills that the page saved. If one was edited in storage, or saved by a version with other rules, a move that no longer applies is ignored. The drill, its debrief and the Markdown then carry a warning.
+
+### Where the claims and tests are
+
+The claims are in site/src/rules, beside the code that they're about, and run_rules.stet has the brief's three rules for a whole drill. Page tests read the figures back.
+
+In sittings.tests, random scripts are played with pauses, undoing, unticking, reloads and a clock that jumps back. After every step they're compared with plain_drill.tests, a slow drill that shares only types with the real one. rules/past_drills has drills that were saved before there were repeats, with repeats and with *Now*, each with the Markdown that it gave.
+
+A page test can't move the page's clock, so those of a sleep or a jump move the saved times instead. No test kills the browser.
 
 ## What the brief left open
 
