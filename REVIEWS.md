@@ -29,3 +29,32 @@ I drove the built page in Chromium, with real clicks and keys, and shifted its c
 ### What's called proved
 
 In a scratch copy I made four slips together, and all 179 claims were still proved: a note pauses the clock, a put-off card never returns, *Drop* throws away the other cards that are due, and *Hold the news* holds nothing. README.md now says that those parts are only tested.
+
+## 2027-01-08, second review, at d83bc12
+
+The code hasn't changed since the review above, so its bugs stand. I drove the built page in Chromium, and looked where that review didn't:
+
+- **Keys and focus** after the links, dialogs and controls, and stray or double clicks.
+- **Files and the editor:** 20 odd or damaged scripts, the time fields, the pickers and dragging. Each file was opened as written, or refused with a message.
+- **The debrief:** sorting, the Markdown, and printing in dark mode.
+- **Storage:** 200 past drills, a full store, a damaged drill, and a crash just after an edit, a note or the end of a drill. The edit and the ended drill both came back.
+- **Two tabs:** 175 backward jumps of the clock and 15 sleeps with the room screen open, and 40 moves while it reloaded. No jump or sleep added time, and no move was lost.
+- **The proved rules, in the built page:** 2,400 random presses on 30 random scripts, beside a second-by-second model that I wrote in Python. They agreed on every offer, fact and end of a skip, and on the times in 358 debrief rows.
+
+### Bug
+
+**1. After she opens the room screen, the shortcut keys do nothing, so a reading goes unrecorded.**
+
+- **Input.** Start the sample, click *Room screen*, and go back to the first tab without clicking in the page. At 0:10, read the pager aloud and press R. At 0:39, tick "Declare an incident". Seeing that the pager is still on offer, press R again, and end the drill.
+- **Right answer.** The pager is read out at 0:10, with a response of 0:29. README.md says "The R key records the top card as read", and the brief times a response from the reading.
+- **What it did.** The first R recorded nothing, and gave no message. The debrief has the pager read out at **0:39**, as **"Already dealt with"**, with no response time. P and H did nothing either, and the keys stay dead until she clicks in the console. The same happens after a click on *Drill* while she's already on that screen.
+
+### For the owner to decide
+
+- **One stray click loses an action's time for good.** Read the pager at 0:06, tick "Declare an incident" at 0:21, and read "First complaint" at 1:21. At 2:00, click the ticked row. It's unticked with no question or message. *Undo* doesn't bring it back, and takes back the complaint's reading instead, for which there's no Redo. Ticking again gives a response of 1:56, where it was 0:15. That follows README.md, in which an untick isn't a move and a time can't be corrected. Space unticks the box that she last clicked, too.
+- **A double click on an action's box counts as two clicks.** On an action that was taken once, it moves the taking to the present: a response of 0:15 became 6:36, with the box still ticked. On an empty box, it records nothing. A double click on *Undo* takes back two moves.
+- **A click can record a card that nobody heard.** "First complaint" was withdrawn a quarter of a second before my click on its *I've read it out*. The next card had moved under the pointer, and was recorded. R asks again in that case, but the button doesn't.
+- ***Comes back after* does nothing while *Times at most* is 1,** which is how a new inject starts. The list still says "Comes back after 0:10", with no warning.
+- **A crash can lose the note that she's writing,** and put one that she has already added back in the field.
+- **One damaged drill in storage hides every debrief.** The page says so, but can't get the others back. I had to damage it by hand.
+- **Small things.** With the room screen open, one sleep in 15 paused the clock without the "You were away" message. The Markdown doesn't escape `~~` or `&lt;` in a note. On paper, the heading "Timeline" can be left on the page before its chart.
