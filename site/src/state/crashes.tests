@@ -1,6 +1,8 @@
 // What's left of a drill when the browser is killed. slow/crash.mjs kills a real one.
+import random
 import test_tabs { BrowserTab, TabStorageArea, css, open_tab, wait }
 import ../facilitator { clock, debrief_rows, on_offer, read_at, start_drill, wait_until }
+import ../rules/seconds { parse_clock }
 
 with test_tabs
 
@@ -65,4 +67,65 @@ test "a long absence after a crash isn't part of a response" {
 test "a short absence after a crash counts" {
   tab = crash_after_the_pager(5m)
   expect clock(tab) == "6:24" and tab.is_visible("Running") and away_notices(tab) == 0
+}
+
+fn seconds_shown(tab: BrowserTab) -> Int { parse_clock(clock(tab)) else panic("There's no clock.") }
+
+// A drill that's about to crash, and what it had saved at some earlier time.
+data Doomed { tab: BrowserTab, on_disk: Saves, last_press: Int }
+
+fn play_at_random(edit rng: random.Rng) -> Doomed {
+  tab = open_tab("/")
+  var history: List<Saves> = [saves(tab)], last_press = 0
+  tab.click("Start the drill")
+  for _ in 0..rng.below(8) {
+    history.push(saves(tab))
+    if rng.below(2) == 0 {
+      wait(1s * rng.below(if rng.below(2) == 0 { 5 } else { 40 }))
+      continue
+    }
+
+    pause = if tab.is_visible("Running") { "Pause" } else { "Resume" }
+    tab.click(if rng.below(3) == 0 { pause } else { "Hold the news" })
+    last_press = seconds_shown(tab)
+  }
+
+  history.push(saves(tab))
+  Doomed { tab, on_disk: history[rng.below(history.size)], last_press }
+}
+
+test "whichever saves a crash takes, an absence counts just if it's a short one" (seed: u32) {
+  set_time_limit(2m)
+  var rng = random.new(seed)
+  Doomed { tab, on_disk, last_press } = play_at_random(edit rng)
+  (crashed_at, was_running) = (seconds_shown(tab), tab.is_visible("Running"))
+  away = [0, 300, 890, 901, 54_000][rng.below(5)]
+  next = crash(tab, on_disk, 1s * away)
+
+  // It's the same at once, after a while and after a reload.
+  for waited in [0, 10, 20] {
+    if not was_running {
+      expect next.is_visible("Paused") and seconds_shown(next) == crashed_at
+    } else if away > 900 {
+      expect next.is_visible("Paused")
+      expect max(last_press, crashed_at - 5) <= seconds_shown(next) <= crashed_at
+      if waited < 20 { expect away_notices(next) == 1 }
+    } else {
+      expect next.is_visible("Running") and away_notices(next) == 0
+      expect seconds_shown(next) == crashed_at + away + waited
+    }
+
+    wait(10s)
+    if waited == 10 { next.reload() }
+  }
+}
+
+test "however late the newest saves come back, a long absence doesn't count" (seed: u32) {
+  set_time_limit(2m)
+  var rng = random.new(seed)
+  Doomed { tab, on_disk, last_press } = play_at_random(edit rng)
+  crashed_at = seconds_shown(tab)
+  next = crash(tab, on_disk, 901s, delay: 1s * rng.below(30))
+  wait(10s)
+  expect next.is_visible("Paused") and last_press <= seconds_shown(next) <= crashed_at
 }
