@@ -7,6 +7,7 @@ It's written in Stet, whose pages are experimental. It has been tried only in Ch
     stet run --watch    # serves it at http://127.0.0.1:8080
     stet prove          # proves the rules
     stet test           # runs the tests, some of them in Chromium
+    slow/crash.mjs      # after `stet build`, kills Chromium in the middle of a drill
     stet release        # writes the site to site/dist
 
 A host has to serve index.html for /script, /debrief and /room too.
@@ -47,6 +48,14 @@ The injects under *Counting down*, and the cards that are held for a swamped tea
 - **An inject that was counting down** comes due at the press, uses a time, and doesn't come again at its old time. The press isn't a cue, so "Already dealt with" still goes by the cue that started the countdown.
 - **A card that was held or put off** is the same card, uses no time and keeps its "Due". A held card keeps its place among the offers. One that was put off goes below them, as it does when its minute is up.
 - **The press is a move.** It lasts through a reload, Undo takes it back, and the story has a Backstage line for it. It changes no fact and no other countdown, and neither moves the clock nor restarts a paused one. The card is timed from its reading. A taking that the press depended on can't be unticked until the press is undone.
+
+## Being away, and crashes
+
+The clock runs on through a reload, and through a gap of up to 15 minutes. After a longer one, however the page was closed, the drill comes back paused where it was left, and the page says so until you dismiss that or the clock runs again.
+
+**A crash can lose about 5 seconds since the last move,** as closing the page can, since that's how often the page notes the time. It can be a minute if the browser had slowed the tab down in the background. Those seconds count as part of the gap. The clock never comes back earlier than the last move, or later than the crash.
+
+The browser hands back its newest saves a moment after the page opens, and the page allows 2 seconds for that. If they take longer, a long absence still doesn't count, but all the time since the last move may be lost.
 
 ## The rules, and what's proved
 
@@ -104,6 +113,7 @@ Proved:
 - An action answers just the unanswered clues that name it. *Answered* or *Set aside* changes just its own clue.
 - Once a reading or a response has its time, only undoing or unticking can change it.
 - A reading starts the clock. Between presses, a running clock keeps pace with the device's.
+- Given the time when the page was last seen, the pause for an absence of over 15 minutes leaves out all of it, and a shorter one changes nothing. Opening the page after so long doesn't move that time on.
 
 Only tested: that other presses leave the clock running and lose it no time, and which clues are "Already dealt with".
 
@@ -123,7 +133,7 @@ Only tested: that the drill which is ended or deleted is the one that you were a
 ### Where the proofs stop
 
 These are only tested too:
-- **The clock after a gap.** The page has to notice a long absence, or a device's clock that was set back. If it gets that wrong, the drill's clock is wrong, and so are the response times.
+- **The clock after a gap.** The page has to note the time, get it back after a crash, pause for a long absence before any press, and notice a device's clock that was set back. If it gets that wrong, the drill's clock is wrong, and so are the response times.
 - **The debrief and the Markdown,** with their rows, "Due", sums and story, and that old debriefs stay the same.
 - **The rest of the page:** which card a button or the R key acts on, automatic skipping, saving, sharing between tabs, the editor and all that's drawn.
 
@@ -137,7 +147,7 @@ The claims are in site/src/rules, beside the code that they're about, and run_ru
 
 In sittings.tests, random scripts are played with pauses, undoing, unticking, reloads and a clock that jumps back. After every step they're compared with plain_drill.tests, a slow drill that shares only types with the real one. rules/past_drills has drills that were saved before there were repeats, with repeats and with *Now*, each with the Markdown that it gave.
 
-A page test can't move the page's clock, so those of a sleep or a jump move the saved times instead. No test kills the browser.
+A page test can't move the page's clock, so those of a sleep or a jump move the saved times instead. state/crashes.tests stands in for a crash by taking random drills' saves back to an earlier point. Only slow/crash.mjs kills a real browser, and `stet test` doesn't run it.
 
 ## What the brief left open
 
@@ -149,7 +159,7 @@ A page test can't move the page's clock, so those of a sleep or a jump move the 
 - You can't skip while a card is on offer. A skip stops at true news even if that's held back. The page skips by itself only if you ask it to, once no clue is open and 20 seconds have passed with no move, undo, untick or pause, and not while the clock is paused or the news is held.
 - A taking can be unticked unless a later move depends on it. A drill that has ended can't be resumed.
 - A note that you're still writing is kept through a reload, and is added when the drill ends. Undoing a note puts it back in the field.
-- The clock runs on through a reload. If the page is closed or asleep for over 15 minutes, it's paused where it was left. If the device's clock is set back, the drill's carries on, and loses at most the few seconds since the page last noted the time. It stops at 24 hours.
+- If the device's clock is set back, the drill's carries on, and loses at most the few seconds since the page last noted the time. It stops at 24 hours.
 - An item of the script can't be deleted while another refers to it. If another tab changes or deletes an item while you're editing it, yours is added as a new one. If two tabs change the same field of Setup, the later save wins.
 
 ## The code

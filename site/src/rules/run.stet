@@ -220,10 +220,42 @@ fn can_replay(script: Script, steps: [Step]) -> Bool {
 pub fn Run.last_active(self) -> Seconds { @banked / 1000 }
 
 // When the page was left, if its clock has been running unwatched for too long since.
-pub fn Run.abandoned_at(self, last_seen: Moment, now: Moment) -> Moment? {
+pub fn Run.abandoned_at(self, last_seen: Moment?, now: Moment) -> Moment? {
   :running(since) = @watch else return none
-  left_at = max(since, last_seen)
+  left_at = max(since, last_seen else since)
   if now - left_at > longest_absence { left_at } else { none }
+}
+
+pub fn Run.pause_if_abandoned(edit self, last_seen: Moment?, now: Moment) {
+  // None of an absence of over 15 minutes counts, and a shorter one changes nothing.
+  claim if old @watch is :running(since) {
+    left_at = max(since, last_seen else since)
+    if now - left_at > 15m {
+      @watch is :paused and @time(now) == (old self).time(left_at)
+    } else {
+      identical(self, old self)
+    }
+  }
+
+  if @abandoned_at(last_seen, now) is some(left_at) { @pause(left_at) }
+}
+
+// What to note as the time when the clock was last seen running. After a crash, `shown` may be an
+// older copy of the run, or none, and the absence has to be there still when the newest comes back.
+pub fn last_seen_after(shown: Run?, last_seen: Moment?, now: Moment) -> Moment? {
+  // If the page has been closed for over 15 minutes, opening it notes no later time.
+  claim every closed_at: Moment {
+    is_from_before = (last_seen else closed_at) <= closed_at
+      and if shown is some(run) and run.watch is :running(since) { since <= closed_at }
+    if is_from_before and now - closed_at > 15m { result == last_seen }
+  }
+
+  if shown is some(run) and run.watch is :running(_) and run.abandoned_at(last_seen, now) is none {
+    return now
+  }
+
+  // It follows a device's clock that's set back, or the next stretch would make up for that jump.
+  min(try last_seen, now)
 }
 
 // The device's clock has been set back from `last_seen` to `now`. The stopwatch goes on from what

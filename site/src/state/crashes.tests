@@ -94,9 +94,9 @@ fn play_at_random(edit rng: random.Rng) -> Doomed {
   Doomed { tab, on_disk: history[rng.below(history.size)], last_press }
 }
 
-test "whichever saves a crash takes, an absence counts just if it's a short one" (seed: u32) {
+test "whichever saves a crash takes, an absence counts just if it's a short one" {
   set_time_limit(2m)
-  var rng = random.new(seed)
+  var rng = random.new(each(0..40))
   Doomed { tab, on_disk, last_press } = play_at_random(edit rng)
   (crashed_at, was_running) = (seconds_shown(tab), tab.is_visible("Running"))
   away = [0, 300, 890, 901, 54_000][rng.below(5)]
@@ -120,9 +120,9 @@ test "whichever saves a crash takes, an absence counts just if it's a short one"
   }
 }
 
-test "however late the newest saves come back, a long absence doesn't count" (seed: u32) {
+test "however late the newest saves come back, a long absence doesn't count" {
   set_time_limit(2m)
-  var rng = random.new(seed)
+  var rng = random.new(each(0..20))
   Doomed { tab, on_disk, last_press } = play_at_random(edit rng)
   crashed_at = seconds_shown(tab)
   next = crash(tab, on_disk, 901s, delay: 1s * rng.below(30))

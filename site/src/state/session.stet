@@ -3,7 +3,7 @@ import json { Json }
 import storage
 import widgets/toasts
 import ../rules/drill { Drill, Move, Taking }
-import ../rules/run { Run }
+import ../rules/run { Run, last_seen_after }
 import ../rules/script { Id, Script }
 import ../rules/wording { move_text }
 
@@ -13,14 +13,21 @@ pub const patience = 20
 // Another tab may have read the same clock a moment later, which doesn't mean that it was set back.
 const jitter = 1s
 
+// After a crash the page opens on older saves, and gets the newest back well within this time.
+const recovery_time = 2s
+
 data Runs { current: Run? = none, ended: List<Run> = [] }
 Runs is Json
 
 live runs = storage.slot("runs", Runs {}, area: :unsent, on.outside_change: read_clock())
 
+// Earlier versions kept `last_seen` where a crash could lose minutes of it.
+live seen_by_old_version = storage.slot<Moment?>("last-seen", none, shows_notice: false)
+
 // When any tab last saw the clock running. It has its own slot, so that saving it can never
 // overwrite a move from another tab.
-live last_seen = storage.slot<Moment?>("last-seen", none, shows_notice: false)
+live last_seen =
+  storage.slot<Moment?>("last-seen", @seen_by_old_version.value, area: :unsent, shows_notice: false)
 
 // A note that has been typed but not yet added.
 live saved_jotting = storage.slot("jotting", "", shows_notice: false)
@@ -30,10 +37,14 @@ var wall = Clock.now()
 
 pub var skips_lulls = false
 
-live time = @runs.value.current?.time(@wall) else 0
+// The clock stands still from here even before that pause is saved, whichever copy of the run turns
+// up.
+live left_at = @runs.value.current?.abandoned_at(@last_seen.value, @wall)
+
+live time = @runs.value.current?.time(@left_at else @wall) else 0
 pub live drill: Drill? = @runs.value.current?.drill_at(@time)
 pub live current_start = @runs.value.current?.started_at
-pub live is_running = @runs.value.current?.watch is some(:running(_))
+pub live is_running = @runs.value.current?.watch is some(:running(_)) and @left_at is none
 pub live end_of_lull = @drill?.end_of_lull()
 pub live last_move = @runs.value.current?.steps.last()?.move
 pub live jotting = @saved_jotting.value
@@ -61,9 +72,30 @@ task tick {
   restart on @is_running
 
   while @is_running {
+    tell_of_absence.stop()
     read_clock()
     await sleep(250ms)
   }
+}
+
+task pause_for_absence {
+  run while @left_at is not none
+
+  tell_of_absence()
+
+  // The newest saves may yet show that she left later, or wasn't away for so long.
+  await sleep(recovery_time)
+  now = read_clock()
+  seen = @last_seen.value
+  _ = change_run(current => current.pause_if_abandoned(seen, now))
+}
+
+// Only a toast with a button can be taken down again, once it's no longer true.
+action tell_of_absence() {
+  skip if running
+
+  notice = "You were away, so the clock is paused where you left it."
+  _ = await toasts.show_with_button(notice, "OK", duration: 0s)
 }
 
 // All that follows the device's clock reads it here, so that nothing acts on a jump in it before
@@ -77,14 +109,11 @@ fn read_clock() -> ignorable Moment {
 }
 
 fn check_in(now: Moment) {
+  shown = @runs.value.current
+
   // Only one tab gets the earlier time, so no jump is made up for twice.
-  seen = @last_seen.change(it => replace(edit it, now)) else return
-  if now < seen - jitter {
-    _ = change_run(current => current.carry_on(seen, now))
-  } else if @runs.value.current?.abandoned_at(seen, now) is some(left_at) {
-    _ = change_run(current => current.pause(left_at))
-    toasts.show("You were away, so the clock is paused where you left it.", duration: 0s)
-  }
+  seen = @last_seen.change(it => replace(edit it, last_seen_after(shown, it, now))) else return
+  if now < seen - jitter { _ = change_run(current => current.carry_on(seen, now)) }
 }
 
 pub fn start(script: Script) {
@@ -95,10 +124,12 @@ pub fn start(script: Script) {
 // Another tab may have ended that drill already, and started the next.
 pub fn finish(started_at: Moment) {
   now = read_clock()
+  seen = @last_seen.value
   last_note = Move.note(@jotting)
   has_ended = @runs.change(it => {
     if it.current?.started_at != started_at { return false }
     var current = it.current.take() else return false
+    current.pause_if_abandoned(seen, now)
     _ = current.play(last_note, now)
     current.stop(now)
     it.ended.push(current)
@@ -157,7 +188,12 @@ pub fn set_running(is_running: Bool) {
 
 fn change<R: Owned>(make_change: pure fn(edit Run, Moment) -> R) -> R? {
   now = read_clock()
-  change_run(current => make_change(edit current, now))
+  seen = @last_seen.value
+  if @left_at is not none { tell_of_absence() }
+  change_run(current => {
+    current.pause_if_abandoned(seen, now)
+    make_change(edit current, now)
+  })
 }
 
 // Changes the newest saved run. The result is none if another tab has just ended it.

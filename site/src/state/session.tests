@@ -7,10 +7,10 @@ with test_tabs
 // A test can't move the page's clock, which shows 09:00 at first. To the page, it's the same if the
 // saved times move the other way.
 fn move_saved_times(tab: BrowserTab, to_hour: Str) {
-  seen = tab.stored(:local, "last-seen") else ""
+  seen = tab.stored(:unsent, "last-seen") else ""
   saved = tab.stored(:unsent, "runs") else ""
   expect seen.contains("T09:") and saved.contains("T09:")
-  tab.store(:local, "last-seen", seen.replace("T09:", "T{to_hour}:"))
+  tab.store(:unsent, "last-seen", seen.replace("T09:", "T{to_hour}:"))
   tab.store(:unsent, "runs", saved.replace("T09:", "T{to_hour}:"))
 }
 
@@ -43,7 +43,7 @@ test "a tab that noted the time a moment later isn't taken for a clock that was 
   tab = start_drill()
   wait(1s)
   saved = tab.stored(:unsent, "runs")
-  tab.store(:local, "last-seen", json.encode(Clock.now() + 600ms))
+  tab.store(:unsent, "last-seen", json.encode(Clock.now() + 600ms))
   wait(1s)
   expect tab.stored(:unsent, "runs") == saved
 }
@@ -68,6 +68,52 @@ test "a long sleep pauses the clock before the page can skip a lull" {
   sleep_for_an_hour(tab)
   wait(5s)
   expect clock(tab) == "0:10" and tab.is_visible("Paused")
+}
+
+test "a drill that was paused for an absence stays paused if the device's clock is then set back" {
+  tab = start_drill()
+  wait(10_100ms)
+  sleep_for_an_hour(tab)
+  wait(5s)
+  tab.store(:unsent, "last-seen", json.encode(Clock.now() + 1h))
+  tab.reload()
+  wait(5s)
+  expect clock(tab) == "0:10" and tab.is_visible("Paused")
+}
+
+test "a press that comes straight after a long sleep is dated from before it" {
+  tab = start_drill()
+  wait(10_100ms)
+  sleep_for_an_hour(tab)
+  if each(true, false) {
+    tab.click("Call Paylane")
+    expect tab.texts(css(".action time")) == ["0:10"] and tab.is_visible("Paused")
+  } else {
+    end_drill(tab)
+    expect saved_runs(tab).ended[0].final_drill().now == 10
+  }
+}
+
+test "the notice of an absence goes once the clock runs again" {
+  start_drill().close()
+  wait(16m)
+  tab = open_tab("/")
+  wait(each(0s, 1m))
+  expect tab.has_text(css(".toast"), "You were away")
+  tab.click("Resume")
+  wait(5s)
+  expect clock(tab) == "0:05" and tab.count(css(".toast")) == 0
+}
+
+test "an absence is measured from the time that an earlier version noted" {
+  tab = start_drill()
+  wait(2m)
+  tab.store(:local, "last-seen", tab.stored(:unsent, "last-seen"), is_heard: false)
+  tab.store(:unsent, "last-seen", none, is_heard: false)
+  tab.close()
+  (away, shown) = each((14m, "16:00"), (16m, "2:00"))
+  wait(away)
+  expect clock(open_tab("/")) == shown
 }
 
 test "the page skips no lull by itself while the clock is paused, or the news is held" {
