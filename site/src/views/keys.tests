@@ -1,5 +1,5 @@
 import test_tabs { BrowserTab, css, open_tab, wait }
-import ../facilitator { on_offer, start_drill }
+import ../facilitator { click_at, debrief_rows, on_offer, start_drill, wait_until }
 
 with test_tabs
 
@@ -91,4 +91,27 @@ test "R records a repeat at the first press" {
   wait(1s)
   tab.press("r")
   expect heard(tab) == ["Mine (2)", "Mine"]
+}
+
+test "the keys work after a click on a link that leaves the drill on show" {
+  tab = start_drill()
+  tab.click(each("Room screen", "Drill"))
+  wait_until(tab, "0:10")
+  tab.press("r")
+  click_at(tab, "0:39", "Declare an incident")
+  expect debrief_rows(tab, "The pager")
+    == ["The pager goes off | 0:00 | 0:10 | 0:29 | Declare an incident"]
+}
+
+test "the keys do nothing to the drill in a field, in a dialog or on another screen" {
+  tab = start_drill()
+  tab.type("Note for the debrief", "sharp")
+  tab.click("End drill")
+  for key in ["r", "p"] { tab.press(key) }
+  tab.click("Cancel")
+  tab.click("Script")
+  for key in ["r", "p"] { tab.press(key) }
+  tab.click("Drill")
+  expect on_offer(tab) == ["The pager goes off"] and tab.is_visible("Running")
+  expect not tab.is_checked("Hold the news") and tab.value("Note for the debrief") == "sharp"
 }
