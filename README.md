@@ -155,6 +155,7 @@ A page test can't move the page's clock, so those of a sleep or a jump move the 
 - A fact has two states. An inject that's due but untrue is withdrawn, unless it's set to wait. That can happen while you're reading it, and it then counts as never heard.
 - A consequence whose conditions fail doesn't happen, unless it's cued again. Of the consequences that are due, the earliest in the script goes next, even if it has only just been cued. Injects come last in a second.
 - Response times are on the drill's clock. Skipped time counts, and the debrief says how much there was. Paused time doesn't, so reading a clue restarts a paused clock. A clue that the team had already dealt with has no response time.
+- The keys work whenever a running or paused drill's screen is showing, whatever was last clicked, unless the cursor is in the note's field or a dialog is open. On other screens they do nothing to the drill.
 - The R key records the top card as read. If another card, even of the same inject, lost that place in the last 15 seconds, and you hadn't dealt with it, R asks for a second press.
 - You can't skip while a card is on offer. A skip stops at true news even if that's held back. The page skips by itself only if you ask it to, once no clue is open and 20 seconds have passed with no move, undo, untick or pause, and not while the clock is paused or the news is held.
 - A taking can be unticked unless a later move depends on it. A drill that has ended can't be resumed.

@@ -12,6 +12,7 @@ import ./state/workshop
 import ./state/session
 import ./views/briefing { Briefing }
 import ./views/console { DrillConsole }
+import ./views/keys
 
 // No control skips by a move of its own, so every skip stops at the end of the lull.
 claim before session.play(move) { move is not :skip(_) }
@@ -30,7 +31,11 @@ task warn_of_damage {
 view Layout(children: view()) {
   live screen: Text = router.segments().first() else ""
 
-  <div class="shell">
+  // The keys are heard here, since a click in the header takes the focus out of the console.
+  <div
+    class="shell"
+    on.keydown={if @screen == "" and session.drill is not none { keys.press(event) }}
+  >
     <header>
       <a class="brand" href="/"><Icon name={icons.siren}/>"Outage Drill"</a>
       <nav>
@@ -55,7 +60,8 @@ view Layout(children: view()) {
     </header>
     children()
     <dialog.ConfirmDialog/>
-    <toasts.ToastList/>
+    // A toast would hand the focus back to the note's field, which would then take the keys.
+    <toasts.ToastList on.pointerdown={Window.focus("console")}/>
     <tooltips.Tooltips/>
   </div>
 }

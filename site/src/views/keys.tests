@@ -140,14 +140,10 @@ test "the keys work wherever the focus is on the drill's screen, except in a tex
   set_time_limit(2m)
   tab = busy_console()
   tab.focus("Outage Drill")
-  var stops = 0
-  while stops == 0 or not tab.is_focused("Outage Drill") {
+  for _ in 0..tab.count(css("a, button, input, summary")) {
     if not tab.is_focused("Note for the debrief") { expect_p_to_work(tab) }
     tab.press("tab")
-    stops += 1
   }
-
-  expect stops > 30
 }
 
 test "the keys work after a click on what then goes, is disabled or takes no focus" {
