@@ -1,4 +1,5 @@
 import test_tabs { BrowserTab, css, open_tab, wait }
+import ../facilitator { click_at, debrief_rows, read_at, start_drill }
 
 with test_tabs
 
@@ -73,4 +74,20 @@ test "a tick in a tab that's out of date doesn't repeat another tab's" {
   tab.store(:unsent, "runs", theirs, is_heard: false)
   tab.click("Ping")
   expect takings(tab) == ["0:00"]
+}
+
+const declare = "Declare an incident"
+
+fn answer_the_pager() -> BrowserTab {
+  tab = start_drill()
+  read_at(tab, "0:06", "The pager goes off")
+  click_at(tab, "0:21", declare)
+  tab
+}
+
+test "a stray click on a ticked action doesn't change its response" {
+  tab = answer_the_pager()
+  click_at(tab, "2:00", declare)
+  tab.press("escape")
+  expect debrief_rows(tab, "The pager") == ["The pager goes off | 0:00 | 0:06 | 0:15 | {declare}"]
 }
