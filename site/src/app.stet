@@ -8,6 +8,7 @@ import widgets/tooltips
 import ./views/debriefs { Debriefs }
 import ./views/room { Room }
 import ./editor/script_editor { ScriptEditor }
+import ./rules/run { Run }
 import ./state/workshop
 import ./state/session
 import ./views/briefing { Briefing }
@@ -17,9 +18,14 @@ import ./views/keys
 // No control skips by a move of its own, so every skip stops at the end of the lull.
 claim before session.play(move) { move is not :skip(_) }
 
-// Neither of these can be undone.
+// None of these can be undone.
 claim before session.finish(_) { dialog.confirm returned true }
 claim before session.forget(_) { dialog.confirm returned true }
+claim before session.untick(_) { dialog.confirm returned true }
+
+// Nothing goes round that question, and a move is otherwise taken back only by Undo.
+claim never uses Run.untick except [session.untick]
+claim never uses Run.undo except [session.undo]
 
 task warn_of_damage {
   run while workshop.is_unreadable or session.is_unreadable
