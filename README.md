@@ -126,9 +126,9 @@ Proved:
 - Undo takes back just the latest move, and any time that it skipped.
 - An untick removes just its own taking. Until the drill ends, it's refused only if the other moves couldn't be made without that taking.
 - A drill that has ended never changes.
-- No control skips to a time of its own choosing, and the page ends or deletes a drill only after a yes. These two rest on Stet's experimental model of a page.
+- No control skips to a time of its own choosing, and the page unticks a taking, or ends or deletes a drill, only after a yes. These rest on Stet's experimental model of a page.
 
-Only tested: that the drill which is ended or deleted is the one that you were asked about.
+Only tested: that the taking or drill which goes is the one that you were asked about, and that a double click is no yes.
 
 ### Where the proofs stop
 
@@ -158,7 +158,7 @@ A page test can't move the page's clock, so those of a sleep or a jump move the 
 - The keys work whenever a running or paused drill's screen is showing, whatever was last clicked, unless the cursor is in the note's field or a dialog is open. On other screens they do nothing to the drill.
 - The R key records the top card as read. If another card, even of the same inject, lost that place in the last 15 seconds, and you hadn't dealt with it, R asks for a second press.
 - You can't skip while a card is on offer. A skip stops at true news even if that's held back. The page skips by itself only if you ask it to, once no clue is open and 20 seconds have passed with no move, undo, untick or pause, and not while the clock is paused or the news is held.
-- A taking can be unticked unless a later move depends on it. A drill that has ended can't be resumed.
+- An untick asks first, naming the taking and its time, while the clock runs on. After a yes, it's refused if a later move depends on that taking. A drill that has ended can't be resumed.
 - A note that you're still writing is kept through a reload, and is added when the drill ends. Undoing a note puts it back in the field.
 - If the device's clock is set back, the drill's carries on, and loses at most the few seconds since the page last noted the time. It stops at 24 hours.
 - An item of the script can't be deleted while another refers to it. If another tab changes or deletes an item while you're editing it, yours is added as a new one. If two tabs change the same field of Setup, the later save wins.

@@ -21,7 +21,7 @@ claim before session.play(move) { move is not :skip(_) }
 // None of these can be undone.
 claim before session.finish(_) { dialog.confirm returned true }
 claim before session.forget(_) { dialog.confirm returned true }
-claim before session.untick(_) { dialog.confirm returned true }
+claim before session.untick(_, _) { dialog.confirm returned true }
 
 // Nothing goes round that question, and a move is otherwise taken back only by Undo.
 claim never uses Run.untick except [session.untick]

@@ -1,5 +1,5 @@
 import test_tabs { css, open_tab, wait }
-import ./facilitator { clock, end_drill, on_offer, read_out, start_drill }
+import ./facilitator { clock, end_drill, on_offer, read_out, start_drill, untick }
 
 with test_tabs
 
@@ -47,7 +47,7 @@ test "an action changes the facts, and withdraws the card that it makes untrue" 
   expect tab.texts(css(".facts .trouble")) == ["failing", "live", "on", "going ahead"]
   expect tab.texts(css(".action time")) == ["4:00"]
 
-  tab.click("Update the status page")
+  untick(tab, "Update the status page")
   expect on_offer(tab).has("Called out in public") and tab.count(css(".kept-back")) == 0
 }
 
@@ -56,7 +56,7 @@ test "an action can't be unticked once its finding has been read out" {
   tab.click("Check recent deploys")
   wait(20s)
   read_out(tab, "This morning's release")
-  tab.click("Check recent deploys")
+  untick(tab, "Check recent deploys")
   expect tab.is_checked("Check recent deploys")
   expect tab.has_text(css(".toast"), "Undo that first.")
 }

@@ -31,6 +31,11 @@ pub fn read_at(tab: BrowserTab, time: Str, title: Str) {
   read_out(tab, title)
 }
 
+pub fn untick(tab: BrowserTab, title: Str) {
+  tab.click(title)
+  tab.click("Untick it")
+}
+
 pub fn end_drill(tab: BrowserTab) {
   tab.click("End drill")
   tab.click("End and debrief")

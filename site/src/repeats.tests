@@ -68,10 +68,12 @@ test "a second refund repays what the first was too early for, and either can be
 
   if each(true, false) {
     click_at(tab, "7:40", refund)
+    tab.click("Untick it")
     expect tab.texts(css(".action time")) == ["6:00"] and not is_owed(tab)
     expect debrief_rows(tab, "Charged") == ["Charged twice | 5:30 | 5:40 | 0:20 | {refund}"]
   } else {
     click_at(tab, "7:40", "{refund} (2)")
+    tab.click("Untick it")
     expect tab.texts(css(".action time")) == ["1:00"] and is_owed(tab)
     expect open_clues(tab) == ["Charged twice"]
   }

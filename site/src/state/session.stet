@@ -176,8 +176,11 @@ pub fn undo() {
   _ = change((current, now) => current.undo(now))
 }
 
-pub fn untick(taking: Taking) {
-  if change((current, now) => current.untick(taking, now)) == false {
+// While she was being asked, another tab may have ended that drill and started the next.
+pub fn untick(started_at: Moment, taking: Taking) {
+  is_refused =
+    change((current, now) => current.started_at == started_at and not current.untick(taking, now))
+  if is_refused == true {
     toasts.show("That action led to news that you've since used. Undo that first.")
   }
 }

@@ -205,6 +205,20 @@ test "a yes to ending one drill doesn't end the next" {
   expect saved_runs(tab).ended.map(it => it.watch) == [:stopped]
 }
 
+test "a yes to unticking in one drill doesn't untick the same taking in the next" {
+  tab = start_drill()
+  other = open_tab("/")
+  tab.click("Call Paylane")
+  tab.click("Call Paylane")
+  end_drill(other)
+  other.click("Drill")
+  wait(1s)
+  other.click("Start the drill")
+  other.click("Call Paylane")
+  tab.click("Untick it")
+  expect other.is_checked("Call Paylane") and tab.count(css(".toast")) == 0
+}
+
 fn saved_runs(tab: BrowserTab) -> Runs { json.decode<Runs>(tab.stored(:unsent, "runs") else "") }
 
 test "a control in a tab that's out of date touches only the drill that it showed" {
@@ -253,7 +267,7 @@ test "whatever she last did to the drill, 20 quiet seconds pass before the page 
   wait(10s)
   controls: List<Text> = each(
     ["Undo"],
-    ["Declare an incident"],
+    ["Declare an incident", "Untick it"],
     ["Brief the support team"],
     ["Pause", "Resume"],
     ["Hold the news", "Hold the news"],

@@ -1,9 +1,25 @@
 // The checklist of what the team has decided.
+import widgets/dialog
 import ../rules/drill { Drill, Taking }
 import ../rules/script { Action, Purpose }
 import ../rules/seconds { clock_text }
 import ../rules/wording { numbered }
 import ../state/session
+
+action ask_to_untick(taking: Taking, title: Text) {
+  skip if running
+
+  started_at = session.current_start else return
+  if await dialog.confirm(
+    "Untick “{title}”, taken at {clock_text(taking.at)}?",
+    detail: "Its time will be lost, and Undo can't bring that back.",
+    accept: "Untick it",
+    decline: "Keep it",
+    is_destructive: true,
+  ) {
+    session.untick(started_at, taking)
+  }
+}
 
 pub view ActionList(drill: Drill) {
   <section>
@@ -24,8 +40,7 @@ view ActionRow(action: Action, takings: [Taking]) {
   boxes = max(1, takings.size)
 
   <div class="takings">
-    // The boxes are replaced when one goes, so that a double click can't untick the next as well.
-    <div key={boxes}>
+    <div>
       for time in 1..=boxes {
         <Tick action={action} time={time} taking={takings.get(time - 1)}/>
       }
@@ -51,7 +66,11 @@ view Tick(action: Action, time: Int, taking: Taking?) {
       aria-label={title}
       checked={taking is not none}
       on.change={
-        if taking is some(it) { session.untick(it) } else { session.tick_off(action.id, time) }
+        if taking is some(it) {
+          ask_to_untick(it, title)
+        } else {
+          session.tick_off(action.id, time)
+        }
       }
     />
     <span>{title}</span>

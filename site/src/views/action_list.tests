@@ -1,5 +1,7 @@
 import test_tabs { BrowserTab, css, open_tab, wait }
-import ../facilitator { click_at, debrief_rows, read_at, start_drill }
+import ../facilitator {
+  click_at, clock, debrief_rows, on_offer, read_at, start_drill, untick, wait_until,
+}
 
 with test_tabs
 
@@ -39,12 +41,12 @@ test "each taking shows its time, and any one can be unticked" {
   expect takings(tab) == ["0:00", "0:10", "0:20"] and not tab.is_visible("Again: Ping")
   (box, left): (Str, List<Text>) =
     each(("Ping", ["0:10", "0:20"]), ("Ping (2)", ["0:00", "0:20"]), ("Ping (3)", ["0:00", "0:10"]))
-  tab.click(box)
+  untick(tab, box)
   expect takings(tab) == left and tab.is_checked("Ping") and tab.is_checked("Ping (2)")
   expect tab.is_visible("Again: Ping")
 }
 
-test "a double click adds one taking, or unticks one" {
+test "a double click adds one taking, and on a yes unticks one" {
   set_time_limit(2m)
   tab = start_pinging()
   tab.click("Ping")
@@ -55,13 +57,15 @@ test "a double click adds one taking, or unticks one" {
   }
 
   wait(1s)
-  tab.double_click("Ping")
-  expect takings(tab).size == 2
+  tab.click("Ping")
+  wait(1s)
+  tab.double_click("Untick it")
+  expect takings(tab).size == 2 and tab.count(css("dialog")) == 0
 }
 
 test "the keys still work when the control that was pressed has gone" {
   tab = ping_three_times()
-  if each(true, false) { tab.click("Ping (2)") }
+  if each(true, false) { untick(tab, each("Ping (2)", "Ping (3)")) }
   tab.press("p")
   expect tab.is_visible("Paused")
 }
@@ -90,4 +94,65 @@ test "a stray click on a ticked action doesn't change its response" {
   click_at(tab, "2:00", declare)
   tab.press("escape")
   expect debrief_rows(tab, "The pager") == ["The pager goes off | 0:00 | 0:06 | 0:15 | {declare}"]
+}
+
+test "an untick asks first, while the clock runs on, and only a yes unticks" {
+  tab = answer_the_pager()
+  click_at(tab, "2:00", declare)
+  expect tab.texts(css("dialog h2")) == ["Untick “{declare}”, taken at 0:21?"]
+  wait(5s)
+  expect clock(tab) == "2:05" and tab.is_checked(declare)
+  tab.click("Keep it")
+  expect tab.is_checked(declare) and takings(tab) == ["0:21"]
+
+  untick(tab, declare)
+  expect not tab.is_checked(declare) and tab.texts(css(".stopwatch")) == ["1:59"]
+}
+
+test "the question names the taking that was clicked" {
+  tab = ping_three_times()
+  tab.click("Ping (2)")
+  expect tab.texts(css("dialog h2")) == ["Untick “Ping (2)”, taken at 0:10?"]
+}
+
+test "Space on a ticked box is no yes, and nor is the key after it" {
+  tab = answer_the_pager()
+  tab.press_in(declare, "space")
+  tab.press(each("space", "enter", "escape"))
+  expect tab.count(css("dialog")) == 0 and tab.is_checked(declare) and takings(tab) == ["0:21"]
+}
+
+test "a double click on a ticked row is no yes, even just where the yes appears" {
+  set_time_limit(2m)
+  tab = answer_the_pager()
+  tab.resize(400, 800)
+  row = css(".action.taken")
+  tab.click(declare)
+  wait(1s)
+  yes = tab.bounding_box("Untick it")
+  tab.click("Keep it")
+
+  (x, y) = (yes.x + yes.width / 2.0, yes.y + yes.height / 2.0)
+  tab.scroll_by(row, 0.0, tab.bounding_box(row).y + 10.0 - y)
+  wait(1s)
+  box = tab.bounding_box(row)
+  expect box.overlaps(yes)
+  tab.point_at(row, x - box.x, y - box.y)
+  tab.double_click(row)
+  wait(1s)
+  tab.click("Keep it")
+  expect tab.is_checked(declare) and takings(tab) == ["0:21"]
+}
+
+test "a double click on an empty box ticks it once" {
+  set_time_limit(2m)
+  tab = start_drill()
+  wait_until(tab, "0:30")
+  tab.double_click("Check recent deploys")
+  tab.press("escape")
+  expect tab.is_checked("Check recent deploys") and takings(tab) == ["0:30"]
+  wait_until(tab, "0:49")
+  expect on_offer(tab) == ["The pager goes off"]
+  wait(1s)
+  expect on_offer(tab) == ["The pager goes off", "This morning's release"]
 }
