@@ -179,3 +179,33 @@ test "no key changes the drill from another screen, or from behind a dialog" {
   for command in commands { tab.press(command.keys.replace("mod", "ctrl")) }
   expect tab.stored(:unsent, "runs") == saved
 }
+
+// She's reading the sale aloud when, at 2:37, two cards appear above it. She drops the first.
+fn displace_the_sale() -> BrowserTab {
+  tab = start_drill()
+  tab.click("I've read it out: The pager goes off")
+  tab.click("Hold the news")
+  click_at(tab, "2:35", "Now: The sale is coming")
+  click_at(tab, "2:37", "Hold the news")
+  click_at(tab, "2:39", "Drop: First complaint")
+  tab
+}
+
+test "R asks about a displaced card even after another has been dropped" {
+  tab = displace_the_sale()
+  wait_until(tab, "2:41")
+  tab.press("r")
+  expect on_offer(tab) == ["A confident guess", "The sale is coming"]
+  expect tab.has_text(css(".toast"), "press R again")
+  tab.press("r")
+  expect on_offer(tab) == ["The sale is coming"] and heard(tab)[0] == "A confident guess"
+}
+
+test "R doesn't ask once 15 seconds have passed, or the displaced card is back on top" {
+  tab = displace_the_sale()
+  (time, recorded) = each(("2:55", "A confident guess"), ("2:41", "The sale is coming"))
+  if time == "2:41" { click_at(tab, "2:40", "Drop: A confident guess") }
+  wait_until(tab, time)
+  tab.press("r")
+  expect heard(tab)[0] == recorded and tab.count(css(".toast")) == 0
+}
