@@ -1,3 +1,4 @@
+import random
 import test_tabs { BrowserTab, css, open_tab, wait }
 import ../facilitator { click_at, debrief_rows, on_offer, start_drill, wait_until }
 
@@ -208,4 +209,83 @@ test "R doesn't ask once 15 seconds have passed, or the displaced card is back o
   wait_until(tab, time)
   tab.press("r")
   expect heard(tab)[0] == recorded and tab.count(css(".toast")) == 0
+}
+
+// What she has seen at the top of the pile, going by the screen alone.
+data Onlooker {
+  now: Int = 0,
+  top: Text? = none,
+  // Each card that lost that place before she had dealt with it, and when.
+  losses: List<(Text, Int)> = [],
+  // Whether R has asked about the card that's there now.
+  was_asked: Bool = false,
+}
+
+fn Onlooker.look(edit self, tab: BrowserTab, dealt_with: Text? = none) {
+  top: Text? = on_offer(tab).first()
+  if top == @top { return }
+  if @top is some(before) and before != dealt_with { @losses.push((before, @now)) }
+  @top = top
+  @was_asked = false
+}
+
+fn Onlooker.press_r(edit self, tab: BrowserTab) {
+  top = copy (@top else return)
+  ages = @losses.filter(it => it.0 != top).map(it => @now - it.1)
+
+  // Whole seconds can't tell which side of the limit this is on.
+  if ages.min() == 15 { return }
+
+  should_ask = ages.any(it => it < 15) and not @was_asked
+  tab.press("r")
+  expect on_offer(tab).has(top) == should_ask
+  @was_asked = should_ask
+  @look(tab, dealt_with: top)
+}
+
+// Cards come due, come back, are held, wait and are withdrawn, all within a minute.
+const restless = `{"title":"T","facts":[{"id":1,"name":"F","fine":"up","trouble":"down"}],`
+  + `"actions":[{"id":2,"title":"Flip","sets":[{"fact":1,"is_trouble":true}],"times_at_most":9}],`
+  + `"consequences":[{"id":3,"title":"Flop","times_at_most":9,`
+  + `"timing":{"cue":{"action":2},"delay":6},"sets":[{"fact":1,"is_trouble":false}]}],`
+  + `"injects":[{"id":4,"title":"A","waits":true,"needs":[{"fact":1,"is_trouble":true}]},`
+  + `{"id":5,"title":"B","times_at_most":9,"comes_back_after":3},`
+  + `{"id":6,"title":"C","needs":[{"fact":1,"is_trouble":false}]},`
+  + `{"id":7,"title":"D","waits":true,"needs":[{"fact":1,"is_trouble":false}]},`
+  + `{"id":8,"title":"E","is_urgent":true,"times_at_most":9,"comes_back_after":5},`
+  + `{"id":9,"title":"F","timing":{"delay":12}},{"id":10,"title":"G","timing":{"delay":40}}]}`
+
+test "whatever she does, R asks just if another card has lately been displaced" {
+  set_time_limit(2m)
+  var rng = random.new(each(0..30)), onlooker = Onlooker {}
+  tab = open_tab("/")
+  tab.store(:unsent, "script", restless)
+  tab.click("Start the drill")
+  wait(100ms)
+  onlooker.look(tab)
+
+  for _ in 0..25 {
+    for _ in 0..if rng.below(8) == 0 { 9 } else { 1 } {
+      wait(1s)
+      onlooker.now += 1
+      onlooker.look(tab)
+    }
+
+    offers = on_offer(tab)
+    match rng.below(10) {
+      0..=3 => onlooker.press_r(tab)
+      4..=5 if not offers.is_empty() => {
+        card = offers[rng.below(min(2, offers.size))]
+        tab.click("{["I've read it out", "In a minute", "Drop"][rng.below(3)]}: {card}")
+        onlooker.look(tab, dealt_with: card)
+      }
+      6..=7 => tab.click("Hold the news")
+      8 => tab.click(if tab.is_checked("Flip") { "Again: Flip" } else { "Flip" })
+      else => if tab.texts(css(".kept-back li:has(button) span")).last() is some(held) {
+        tab.click("Now: {held}")
+      }
+    }
+
+    onlooker.look(tab)
+  }
 }
