@@ -156,7 +156,7 @@ A page test can't move the page's clock, so those of a sleep or a jump move the 
 - A consequence whose conditions fail doesn't happen, unless it's cued again. Of the consequences that are due, the earliest in the script goes next, even if it has only just been cued. Injects come last in a second.
 - Response times are on the drill's clock. Skipped time counts, and the debrief says how much there was. Paused time doesn't, so reading a clue restarts a paused clock. A clue that the team had already dealt with has no response time.
 - The keys work whenever a running or paused drill's screen is showing, whatever was last clicked, unless the cursor is in the note's field or a dialog is open. On other screens they do nothing to the drill.
-- The R key records the top card as read. If another card, even of the same inject, lost that place in the last 15 seconds, and you hadn't dealt with it, R asks for a second press.
+- The R key records the top card as read. If any other card, even of the same inject, lost that place in the last 15 seconds before you had dealt with it, R asks for a second press, whatever you've done since. That press covers just the card that's on top, so R may ask again for the next. A reload forgets which cards lost the place.
 - You can't skip while a card is on offer. A skip stops at true news even if that's held back. The page skips by itself only if you ask it to, once no clue is open and 20 seconds have passed with no move, undo, untick or pause, and not while the clock is paused or the news is held.
 - An untick asks first, naming the taking and its time, while the clock runs on. After a yes, it's refused if a later move depends on that taking. A drill that has ended can't be resumed.
 - A note that you're still writing is kept through a reload, and is added when the drill ends. Undoing a note puts it back in the field.

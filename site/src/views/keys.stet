@@ -23,28 +23,33 @@ var listener = shortcuts.Listener()
 live top_card = session.drill?.top_card()
 var last_top_card: Card? = none
 
-// A card that has just lost its place on top, and that she may still be reading.
-var displaced: Card? = none
+// When each card last lost its place on top before she had dealt with it. She may still be reading
+// any of the recent ones.
+var displaced = Map<Card, MonotonicTime>()
+
+// Whether R has asked about the card that's on top now.
+var has_asked = false
 
 task watch_top_card {
   restart on @top_card
 
+  @has_asked = false
   before = replace(edit @last_top_card, @top_card) else return
-  set_displaced(if session.drill?.is_put_away(before) == false { before } else { none })
+  if session.drill?.is_put_away(before) == false { @displaced[before] = Clock.monotonic() }
 }
 
-action set_displaced(card: Card?) {
-  restart if running
+task forget_last_drill {
+  restart on session.current_start
 
-  @displaced = card
-  await sleep(reading_time)
-  @displaced = none
+  @displaced.clear()
 }
 
 // The key names no card, so it mustn't start a response time for one that nobody has heard.
 fn read_top_card() {
   top = @top_card else return
-  if @displaced.take() is some(other) and other != top {
+  now = Clock.monotonic()
+  if not @has_asked and @displaced.any((card, at) => card != top and now - at < reading_time) {
+    @has_asked = true
     toasts.show("The top card has just changed. If you've read the new one, press R again.")
   } else {
     session.play(:read_out(top.inject))

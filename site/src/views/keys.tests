@@ -1,6 +1,6 @@
 import random
 import test_tabs { BrowserTab, css, open_tab, wait }
-import ../facilitator { click_at, debrief_rows, on_offer, start_drill, wait_until }
+import ../facilitator { click_at, debrief_rows, end_drill, on_offer, start_drill, wait_until }
 
 with test_tabs
 
@@ -209,6 +209,15 @@ test "R doesn't ask once 15 seconds have passed, or the displaced card is back o
   wait_until(tab, time)
   tab.press("r")
   expect heard(tab)[0] == recorded and tab.count(css(".toast")) == 0
+}
+
+test "R doesn't ask about a card from the drill before" {
+  tab = displace_the_sale()
+  end_drill(tab)
+  tab.click("Drill")
+  tab.click("Start the drill")
+  tab.press("r")
+  expect heard(tab) == ["The pager goes off"]
 }
 
 // What she has seen at the top of the pile, going by the screen alone.
