@@ -1,5 +1,5 @@
 import test_tabs { BrowserTab, css, open_tab, role, wait }
-import ../facilitator { on_offer }
+import ../facilitator { on_offer, read_at, wait_until }
 
 with test_tabs
 
@@ -159,4 +159,34 @@ test "times or a comeback that are out of range aren't saved" {
   tab.type(field, text)
   tab.click("Save")
   expect tab.count(css("dialog")) == 1 and tab.stored(:unsent, "script") is none
+}
+
+const cant_come_back = "This can't come back while Times at most is 1."
+
+fn form_warnings(tab: BrowserTab) -> List<Text> { tab.texts(css("dialog .alert")) }
+
+fn warned_rows(tab: BrowserTab) -> List<Text> { tab.texts(css(".summary:has(.alert) h3")) }
+
+test "a form and its row warn of a comeback until there's a time for it" {
+  tab = open_form("Injects", "Edit First complaint")
+  expect form_warnings(tab).is_empty()
+  tab.type("Comes back after", "0:10")
+  expect form_warnings(tab) == [cant_come_back]
+  tab.click("Save")
+  expect warned_rows(tab) == ["First complaint"]
+  expect tab.texts(css(".summary .alert")) == [cant_come_back]
+
+  tab.click("Edit First complaint")
+  tab.type("Times at most", "2")
+  expect form_warnings(tab).is_empty()
+  tab.click("Save")
+  expect warned_rows(tab).is_empty()
+
+  tab.click("Drill")
+  tab.click("Start the drill")
+  read_at(tab, "1:20", "First complaint")
+  wait_until(tab, "1:29")
+  expect on_offer(tab) == ["The pager goes off"]
+  wait(1s)
+  expect on_offer(tab) == ["The pager goes off", "First complaint (2)"]
 }
