@@ -190,3 +190,26 @@ test "a form and its row warn of a comeback until there's a time for it" {
   wait(1s)
   expect on_offer(tab) == ["The pager goes off", "First complaint (2)"]
 }
+
+test "an opened file's inject is warned of just if it promises a comeback that doesn't come" {
+  set_time_limit(2m)
+  times = each("", `,"times_at_most":1`, `,"times_at_most":2`, `,"times_at_most":9`)
+  comeback = each("", `,"comes_back_after":1`, `,"comes_back_after":10`)
+  file = `{"title":"T","injects":[{"id":1,"title":"Ring","words":"W"` + times + comeback + `}]}`
+  tab = open_tab("/script")
+  tab.add_file("t.json", "application/json", file.bytes)
+  tab.type(css("input[type=file]"), "t.json")
+
+  is_promised = tab.has_text(css(".summary"), "Comes back after")
+  row = tab.texts(css(".summary .alert"))
+  tab.click("Edit Ring")
+  form = form_warnings(tab)
+  tab.click("Save")
+
+  tab.click("Drill")
+  tab.click("Start the drill")
+  read_at(tab, "0:00", "Ring")
+  wait(10s)
+  is_broken = is_promised and on_offer(tab).is_empty()
+  expect row == form and form == if is_broken { [cant_come_back] } else { [] }
+}
