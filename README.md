@@ -31,7 +31,7 @@ Each of these can put a wrong figure in a debrief, and the owner has chosen to k
 
 ## Things that happen more than once
 
-Every action, inject and consequence has *Times at most*, from 1 to 9, which starts at 1. An inject may also have *Comes back after*, a delay of at least 0:01.
+Every action, inject and consequence has *Times at most*, from 1 to 9, which starts at 1. An inject may also have *Comes back after*, a delay of at least 0:01. That does nothing while *Times at most* is 1, so the inject's form and row then warn of it, though it can still be saved.
 
 - **Actions.** A taken action with times left offers *Again*. Each taking sets its facts, gives its cue and answers every unanswered clue that names it, and can be unticked by itself. If that takes away an earlier card that was never read, the later ones are renumbered.
 - **Consequences.** Only happening uses a time. One with times left can be cued again, except during its countdown.

@@ -1,5 +1,6 @@
 // The dialog that adds or changes one item.
 import widgets/toasts
+import ../rules/advice
 import ../rules/items { Item }
 import ../rules/revisions
 import ../rules/script { Action, Channel, Consequence, Fact, Inject, Purpose }
@@ -59,6 +60,9 @@ view InjectFields(edit inject: Inject) {
     <TimesField times={edit @inject.times_at_most}/>
     <ComebackField interval={edit @inject.comes_back_after}/>
   </div>
+  if advice.comeback_warning(@inject) is some(warning) {
+    <p class="alert warning" role="status">{warning}</p>
+  }
   <StatePicker id="needs" label="True only while" states={edit @inject.needs}/>
   <ActionPicker id="answers" label="Answered by any of" actions={edit @inject.answers}/>
   <label>"Private hint" <input autocomplete="off" value={edit @inject.hint}/></label>

@@ -101,6 +101,9 @@ view ItemList(kind: Kind) {
         if @dead_ends.get(item.id()) is some(reason) {
           <p class="alert warning">"This can never come up. {reason}"</p>
         }
+        if item is :inject(inject) and advice.comeback_warning(inject) is some(warning) {
+          <p class="alert warning">{warning}</p>
+        }
       </div>
       <div class="tools">
         <button

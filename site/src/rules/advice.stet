@@ -1,7 +1,7 @@
-// Finds the injects and consequences that no drill could ever reach. It ignores the order and times
-// of things, so an item that it passes may still never come up.
+// Finds the injects, consequences and comebacks that no drill could ever reach. It ignores the order
+// and times of things, so an item that it passes may still never come up.
 import ./items { Item }
-import ./script { Cue, Id, Script, State }
+import ./script { Cue, Id, Inject, Script, State }
 import ./wording { cue_text, state_text }
 
 // The states and cues that some drill might come to.
@@ -21,6 +21,11 @@ pub fn dead_ends(script: Script) -> Map<Id, Text> {
   }
 
   reasons
+}
+
+pub fn comeback_warning(inject: Inject) -> Text? {
+  if inject.comes_back_after is none or inject.times_at_most > 1 { return none }
+  "This can't come back while Times at most is 1."
 }
 
 fn Reach.obstacle(self, script: Script, item: Item) -> Text? {
