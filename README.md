@@ -14,13 +14,16 @@ A host has to serve index.html for /script, /debrief and /room too.
 
 ## Limits
 
-Each of these can put a wrong figure in a debrief, and the owner has chosen to keep it.
+Each of these can spoil a debrief, and the owner has chosen to keep it.
 
 1. **A card that's withdrawn while it's being read aloud can't be recorded.** It counts as never heard, and the team's answer isn't timed.
 2. **A time can't be corrected.** A reading is dated by its press. If you tick the team's answer first, the clue is "Already dealt with" and has no response time.
 3. **A gap of up to 15 minutes in the device's clock counts,** whether it slept or was set forward, since the page can't tell them apart. So an 11-second response can read 10:11.
 4. **The median counts skipped time, and leaves out paused time.** Only a clue's own row says how much was skipped, and nothing says how much was paused.
 5. **An untick isn't refused because a later skip relied on it.** The skip stays. News that the wrong tick had withdrawn then shows as due, but unread, all through the skip.
+6. **A click can land on a card that has just moved under the pointer,** as when the one above is withdrawn, and records that card as read. R asks first, but the button doesn't. Undo takes it back.
+7. **A crash can lose the note being written,** or put one that you've already added back in the field.
+8. **One damaged drill in storage hides all the debriefs.** The page says so, but can't get the others back.
 
 ## Using it
 
@@ -135,7 +138,7 @@ Only tested: that the taking or drill which goes is the one that you were asked 
 These are only tested too:
 - **The clock after a gap.** The page has to note the time, get it back after a crash, pause for a long absence before any press, and notice a device's clock that was set back. If it gets that wrong, the drill's clock is wrong, and so are the response times.
 - **The debrief and the Markdown,** with their rows, "Due", sums and story, and that old debriefs stay the same.
-- **The rest of the page:** which card a button or the R key acts on, automatic skipping, saving, sharing between tabs, the editor and all that's drawn.
+- **The rest of the page:** where the keys work, which card a button or the R key acts on and when R asks, automatic skipping, saving, sharing between tabs, the editor and all that's drawn.
 
 That a script has no repeated or missing id is checked on every change to it, and isn't proved. Most of the proofs say nothing of code that panics or hangs.
 
