@@ -1,5 +1,5 @@
-// Finds the injects, consequences and comebacks that no drill could ever reach. It ignores the order
-// and times of things, so an item that it passes may still never come up.
+// Finds the injects, consequences and comebacks that no drill could ever reach. It ignores the
+// order and times of things, so an item that it passes may still never come up.
 import ./items { Item }
 import ./script { Cue, Id, Inject, Script, State }
 import ./wording { cue_text, state_text }
