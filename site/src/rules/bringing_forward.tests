@@ -1,36 +1,20 @@
 // Cards that are brought forward in the small outage, followed by hand.
-import ./debrief
-import ./drill { Drill, Move, Taking }
+import ./by_hand { drill_after, on_offer, rows }
+import ./drill { Move, Taking }
 import ./run { Run }
-import ./script { Script, after, trouble }
+import ./script { after, trouble }
 import ./small_outage {
   alarm, apologize, boss, complaint, outage, overflow, payments, roll_back, switch_over, thanks,
 }
 import ./story
 import ./wording { move_text }
 
-fn played(script: Script, moves: [(Int, Move)]) -> Drill {
-  var drill = Drill(script)
-  for (second, move) in moves {
-    drill.skip_to(second)
-    expect drill.play(move)
-  }
-
-  drill
-}
-
-fn on_offer(drill: Drill) -> List<Text> { drill.offered().map(it => it.title) }
-
-fn rows(drill: Drill) -> List<Text> {
-  debrief.clues(drill).map(it => "{it.title()}, {it.due_at}: {debrief.fate_text(drill, it.fate)}")
-}
-
 test "only true news that's counting down or held can be brought forward" {
-  var drill = played(outage, [(0, :act(switch_over))])
+  var drill = drill_after(outage, [(0, :act(switch_over))])
   expect not drill.bring_forward(complaint) and drill.timers[complaint].due == 30
 
   // These are on offer, not cued, untrue, a consequence, an action and nothing at all.
-  drill = played(outage, [])
+  drill = drill_after(outage, [])
   drill.skip_to(10)
   expect not drill.bring_forward(each(alarm, boss, thanks, overflow, roll_back, 99))
 
@@ -39,14 +23,14 @@ test "only true news that's counting down or held can be brought forward" {
 }
 
 test "a card that was brought forward stays on offer when the team gets swamped" {
-  drill = played(outage, [(5, :bring_forward(complaint)), (15, :hold_news(true))])
+  drill = drill_after(outage, [(5, :bring_forward(complaint)), (15, :hold_news(true))])
   expect on_offer(drill) == ["Complaint"]
   expect story.tell(drill).map(it => it.text)
     == ["Brought “Complaint” forward", "Began to hold the news", "Held “Alarm” from a swamped team"]
 }
 
 test "a card that was brought forward is withdrawn if it turns untrue, and doesn't come again" {
-  var drill = played(outage, [(5, :bring_forward(complaint)), (8, :act(switch_over))])
+  var drill = drill_after(outage, [(5, :bring_forward(complaint)), (8, :act(switch_over))])
   expect on_offer(drill).is_empty()
   drill.skip_to(40)
   expect rows(drill)
@@ -57,7 +41,7 @@ test "a card that was brought forward and has to wait gets through once it's tru
   var script = copy outage
   script.actions[0].sets = [trouble(payments)]
 
-  var drill = played(script, [
+  var drill = drill_after(script, [
     (0, :hold_news(true)),
     (1, :act(switch_over)),
     (2, :bring_forward(thanks)),
@@ -69,14 +53,14 @@ test "a card that was brought forward and has to wait gets through once it's tru
 }
 
 test "a held card keeps its place, and one that was put off goes last" {
-  held = played(outage, [
+  held = drill_after(outage, [
     (0, :hold_news(true)),
     (30, :bring_forward(complaint)),
     (31, :bring_forward(alarm)),
   ])
   expect on_offer(held) == ["Alarm", "Complaint"]
 
-  put_off = played(outage, [(30, :postpone(alarm)), (31, :bring_forward(alarm))])
+  put_off = drill_after(outage, [(30, :postpone(alarm)), (31, :bring_forward(alarm))])
   expect on_offer(put_off) == ["Complaint", "Alarm"]
   expect not put_off.is_put_away(put_off.card(alarm))
   expect rows(each(held, put_off)) == ["Alarm, 10: Not read out", "Complaint, 30: Not read out"]
@@ -91,7 +75,7 @@ test "an answer from before the press has still dealt with the card" {
     (2, :bring_forward(complaint)),
     (3, :read_out(complaint)),
   ]
-  expect rows(played(script, moves)) == ["Complaint, 2: Already dealt with"]
+  expect rows(drill_after(script, moves)) == ["Complaint, 2: Already dealt with"]
 }
 
 test "a repeat that's brought forward uses a time, and is named by its number" {
@@ -99,7 +83,7 @@ test "a repeat that's brought forward uses a time, and is named by its number" {
   script.injects[0].times_at_most = 2
   script.injects[0].comes_back_after = 30
 
-  var drill = played(script, [(10, :read_out(alarm)), (11, :bring_forward(alarm))])
+  var drill = drill_after(script, [(10, :read_out(alarm)), (11, :bring_forward(alarm))])
   expect story.tell(drill).last()?.text == "Brought “Alarm (2)” forward"
   expect move_text(drill, :bring_forward(alarm)) == "bringing “Alarm (2)” forward"
   expect drill.read_out(alarm) and not drill.bring_forward(alarm)

@@ -1,3 +1,4 @@
+import ./by_hand { on_offer }
 import ./responses { Outcome }
 import ./script { after, fine, trouble }
 import ./small_outage {
@@ -12,8 +13,6 @@ fn drill_at(second: Seconds) -> Drill {
 }
 
 fn first_card(inject: Id) -> Card { Card { inject, time: 1 } }
-
-fn on_offer(drill: Drill) -> List<Text> { drill.offered().map(it => it.title) }
 
 fn rolled_back_at(second: Seconds) -> List<(Int, Event)> {
   var drill = Drill(Script { ..outage, injects: [] })

@@ -1,12 +1,12 @@
 // Scripts in which things happen more than once, followed by hand.
-import ./debrief
+import ./by_hand { on_offer, play_all, rows }
 import ./drill { Drill, Move, Taking, marking_answered }
 import ./forecast
 import ./outlook
 import ./run { Run }
 import ./script { Action, Consequence, Fact, Inject, Script, after, at, fine, trouble }
 import ./story
-import ./wording { move_text, numbered }
+import ./wording { move_text }
 
 const ping = 1
 const pong = 2
@@ -29,20 +29,9 @@ const ping_pong = Script {
   ],
 }
 
-fn play_all(edit drill: Drill, moves: [(Int, Move)]) {
-  for (second, move) in moves {
-    drill.skip_to(second)
-    expect drill.play(move)
-  }
-}
-
 fn offers_at(edit drill: Drill, second: Int) -> List<Text> {
   drill.skip_to(second)
-  drill.offered().map(it => numbered(it.title, drill.card(it.id).time))
-}
-
-fn rows(drill: Drill) -> List<Text> {
-  debrief.clues(drill).map(it => "{it.title()}, {it.due_at}: {debrief.fate_text(drill, it.fate)}")
+  on_offer(drill)
 }
 
 test "consequences that cue each other run to their limits in one second, and cue an inject once" {

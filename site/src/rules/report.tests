@@ -1,4 +1,4 @@
-import ./drill { Move }
+import ./by_hand { drill_after }
 import ./script { Inject, Script }
 import ./small_outage { apologize, outage, roll_back, switch_over }
 
@@ -16,7 +16,7 @@ test "the report gives each clue's outcome, and credits only the move that answe
     clue(35, "F", [apologize]),
     clue(36, "G", []),
   ]
-  moves: List<(Int, Move)> = [
+  drill = drill_after(Script { ..outage, injects, consequences: [] }, [
     (1, :read_out(30)),
     (2, :skip(30)),
     (41, :act(roll_back)),
@@ -29,13 +29,7 @@ test "the report gives each clue's outcome, and credits only the move that answe
     (66, :set_aside(34)),
     (67, :read_out(35)),
     (68, :read_out(36)),
-  ]
-
-  var drill = Drill(Script { ..outage, injects, consequences: [] })
-  for (second, move) in moves {
-    drill.skip_to(second)
-    expect drill.play(move)
-  }
+  ])
 
   lines = markdown(drill, "Monday", true).lines()
   expect lines[3..6] == ["- Length: 1:08", "- Clues answered: 3 of 5", "- Median response: 0:20"]

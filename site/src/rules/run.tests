@@ -1,3 +1,4 @@
+import ./by_hand { on_offer }
 import ./small_outage { alarm, complaint, outage, roll_back, switch_over, thanks }
 
 fn wall(seconds: Int) -> Moment {
@@ -29,7 +30,7 @@ test "undoing an action brings back the news that it withdrew" {
   var run = Run(outage, wall(0))
   expect run.play(:act(switch_over), wall(20)) and run.drill_at(35).offered().is_empty()
   run.undo(wall(35))
-  expect run.drill_at(35).offered().map(it => it.title) == ["Alarm", "Complaint"]
+  expect on_offer(run.drill_at(35)) == ["Alarm", "Complaint"]
 }
 
 test "a lull runs past news that will be withdrawn" {

@@ -1,5 +1,6 @@
 // A script that's small enough to follow by hand, for the tests of the rules.
-import ./drill { Drill, Move }
+import ./by_hand { drill_after }
+import ./drill { Drill }
 import ./script { Action, Consequence, Fact, Inject, Script, after, at, fine, trouble }
 
 pub const payments = 1
@@ -63,20 +64,13 @@ pub const outage = Script {
 
 // Two minutes in which the alarm is read late, and a fix overtakes a complaint that was held back.
 pub fn eventful_drill() -> Drill {
-  moves: List<(Int, Move)> = [
+  var drill = drill_after(outage, [
     (25, :read_out(alarm)),
     (25, :hold_news(true)),
     (25, :skip(30)),
     (38, :act(roll_back)),
     (38, :note(" Quick call ")),
-  ]
-
-  var drill = Drill(outage)
-  for (second, move) in moves {
-    drill.skip_to(second)
-    expect drill.play(move)
-  }
-
+  ])
   drill.skip_to(120)
   drill
 }

@@ -1,17 +1,15 @@
 import ../rules/advice
-import ../rules/drill { Drill }
+import ../rules/by_hand { drill_after, on_offer }
+import ../rules/drill { Drill, Move }
 import ../rules/items
 import ../rules/references
 
 // Returns when payments changed, and whether that left them failing.
 fn payment_changes(plan: [(Int, Int)]) -> List<(Int, Bool)> {
-  var drill = Drill(sample), changes = List<(Int, Bool)>()
-  for (second, action) in plan {
-    drill.skip_to(second)
-    expect drill.act(action)
-  }
-
+  var drill = drill_after(sample, plan.map(((second, action)) => (second, Move.act(action))))
   drill.skip_to(3600)
+
+  var changes = List<(Int, Bool)>()
   for entry in drill.entries {
     if entry.event is :changed(state) and state.fact == payments {
       changes.push((entry.at, state.is_trouble))
@@ -65,5 +63,5 @@ test "what Paylane says depends on whether the retries are off" {
     each((declare, "Paylane picks up"), (stop_retries, "Paylane is relaxed"))
   expect drill.act(call_provider) and drill.act(other_action) and drill.hold_news(true)
   drill.skip_to(60)
-  expect drill.offered().map(it => it.title) == ["The pager goes off", expected]
+  expect on_offer(drill) == ["The pager goes off", expected]
 }
