@@ -1,9 +1,19 @@
 // Steps that the page tests share.
+import json
 import test_tabs { BrowserTab, css, open_tab, wait }
+import ./rules/script { Script }
 import ./rules/seconds { parse_clock }
 
 pub fn start_drill() -> BrowserTab {
   tab = open_tab("/")
+  tab.click("Start the drill")
+  tab
+}
+
+// Starts a drill of this script, in place of the sample.
+pub fn start_drill_of(script: Script) -> BrowserTab {
+  tab = open_tab("/")
+  tab.store(:unsent, "script", json.encode(script))
   tab.click("Start the drill")
   tab
 }

@@ -1,6 +1,7 @@
 import json
 import test_tabs { BrowserTab, css, open_tab, wait }
-import ../facilitator { clock, end_drill, read_out, start_drill }
+import ../facilitator { clock, end_drill, read_out, start_drill, start_drill_of }
+import ../rules/script { Inject, at }
 
 with test_tabs
 
@@ -59,10 +60,8 @@ test "setting the device's clock back adds no time to a drill that's paused" {
 }
 
 test "a long sleep pauses the clock before the page can skip a lull" {
-  tab = open_tab("/")
-  script = `{"title":"T","injects":[{"id":1,"title":"Late","timing":{"delay":7200}}]}`
-  tab.store(:unsent, "script", script)
-  tab.click("Start the drill")
+  late = Inject { id: 1, title: "Late", timing: at(7200) }
+  tab = start_drill_of(Script { title: "T", injects: [late] })
   tab.click("Skip lulls for me")
   wait(10_100ms)
   sleep_for_an_hour(tab)

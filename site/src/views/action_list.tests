@@ -1,19 +1,14 @@
-import test_tabs { BrowserTab, css, open_tab, wait }
+import test_tabs { BrowserTab, css, wait }
 import ../facilitator {
-  click_at, clock, debrief_rows, on_offer, read_at, start_drill, untick, wait_until,
+  click_at, clock, debrief_rows, on_offer, read_at, start_drill, start_drill_of, untick, wait_until,
 }
+import ../rules/script { Script }
 
 with test_tabs
 
 fn start_pinging() -> BrowserTab {
-  tab = open_tab("/")
-  tab.store(
-    :unsent,
-    "script",
-    `{"title":"T","actions":[{"id":1,"title":"Ping","times_at_most":3}]}`,
-  )
-  tab.click("Start the drill")
-  tab
+  ping = Action { id: 1, title: "Ping", times_at_most: 3 }
+  start_drill_of(Script { title: "T", actions: [ping] })
 }
 
 // Pings at 0:00, 0:10 and 0:20.

@@ -1,6 +1,9 @@
 import random
-import test_tabs { BrowserTab, css, open_tab, wait }
-import ../facilitator { click_at, debrief_rows, end_drill, on_offer, start_drill, wait_until }
+import test_tabs { BrowserTab, css, wait }
+import ../facilitator {
+  click_at, debrief_rows, end_drill, on_offer, start_drill, start_drill_of, wait_until,
+}
+import ../rules/script { Action, Consequence, Fact, Inject, Script, after, at, fine, trouble }
 
 with test_tabs
 
@@ -15,39 +18,44 @@ test "R doesn't record the next card if the one that she's reading is withdrawn"
   expect on_offer(tab) == ["This morning's release"] and tab.count(css(".stopwatch")) == 0
 }
 
-// At 0:25 "Mine" is the top card. At 0:30 a consequence makes fact 1 trouble.
-fn start_reading(others: Str, mine: Str) -> BrowserTab {
-  tab = open_tab("/")
-  tab.store(
-    :unsent,
-    "script",
-    `{"title":"T","facts":[{"id":1,"name":"F","fine":"up","trouble":"down"}],`
-      + `"actions":[{"id":2,"title":"Break it","sets":[{"fact":1,"is_trouble":true}]}],`
-      + `"consequences":[{"id":3,"title":"C","timing":{"delay":30},`
-      + `"sets":[{"fact":1,"is_trouble":true}]}],`
-      + `"injects":[{"id":4,"title":"Mine","timing":{"delay":10},`
-      + mine
-      + `},`
-      + `{"id":5,"title":"Other","is_urgent":true,`
-      + others
-      + `}]}`,
-  )
-  tab.click("Start the drill")
+const fact = Fact { id: 1, name: "F", fine: "up", trouble: "down" }
+
+// The card that she's reading.
+const mine = Inject { id: 4, title: "Mine", timing: at(10) }
+const mine_until_trouble = Inject { ..mine, needs: [fine(fact.id)] }
+
+// The one that may take its place.
+const other = Inject { id: 5, title: "Other", is_urgent: true }
+const other_below = Inject { ..other, timing: at(20) }
+const other_afterward = Inject { ..other, timing: at(33) }
+const other_waiting_above = Inject { ..other, needs: [trouble(fact.id)], waits: true }
+
+fn coming_back(inject: Inject) -> Inject {
+  Inject { ..inject, times_at_most: 2, comes_back_after: 1 }
+}
+
+// At 0:25 "Mine" is the top card. At 0:30 a consequence puts the fact in trouble.
+fn start_reading(injects: [Inject]) -> BrowserTab {
+  tab = start_drill_of(Script {
+    title: "T",
+    facts: [fact],
+    actions: [Action { id: 2, title: "Break it", sets: [trouble(fact.id)] }],
+    consequences: [Consequence { id: 3, title: "C", timing: at(30), sets: [trouble(fact.id)] }],
+    injects,
+  })
+
   wait(25s)
   expect on_offer(tab)[0] == "Mine"
   tab
 }
 
-const always = `"needs":[]`
-const until_trouble = `"needs":[{"fact":1,"is_trouble":false}]`
-const below = `"timing":{"delay":20}`
-const afterward = `"timing":{"delay":33}`
-const waiting_above = `"waits":true,"needs":[{"fact":1,"is_trouble":true}]`
-
 fn heard(tab: BrowserTab) -> List<Text> { tab.texts(css(".strand-news span")) }
 
 test "whatever happens while she reads a card, R records it if it's still on top, and no other" {
-  tab = start_reading(each(below, afterward, waiting_above), each(always, until_trouble))
+  tab = start_reading([
+    each(mine, mine_until_trouble),
+    each(other_below, other_afterward, other_waiting_above),
+  ])
   if each<Str?>(none, "Break it", "Hold the news") is some(control) { tab.click(control) }
   wait(10s)
   is_on_top = on_offer(tab).first() == "Mine"
@@ -56,7 +64,7 @@ test "whatever happens while she reads a card, R records it if it's still on top
 }
 
 test "R records a card that took another's place at a second press, or after 15 seconds" {
-  tab = start_reading(below, until_trouble)
+  tab = start_reading([mine_until_trouble, other_below])
   if each(true, false) {
     wait(19s)
     tab.press("r")
@@ -70,14 +78,14 @@ test "R records a card that took another's place at a second press, or after 15 
 }
 
 test "R records the next card at once when she has dealt with the one above" {
-  tab = start_reading(below, always)
+  tab = start_reading([mine, other_below])
   tab.click("{each("I've read it out", "In a minute", "Drop")}: Mine")
   tab.press("r")
   expect heard(tab)[0] == "Other"
 }
 
 test "R doesn't record the next card if a repeat of one that she has read is withdrawn" {
-  tab = start_reading(afterward, until_trouble + `,"times_at_most":2,"comes_back_after":1`)
+  tab = start_reading([coming_back(mine_until_trouble), other_afterward])
   tab.press("r")
   wait(1s)
   expect on_offer(tab) == ["Mine (2)"]
@@ -87,7 +95,7 @@ test "R doesn't record the next card if a repeat of one that she has read is wit
 }
 
 test "R records a repeat at the first press" {
-  tab = start_reading(afterward, `"times_at_most":2,"comes_back_after":1`)
+  tab = start_reading([coming_back(mine), other_afterward])
   tab.press("r")
   wait(1s)
   tab.press("r")
@@ -253,23 +261,34 @@ fn Onlooker.press_r(edit self, tab: BrowserTab) {
 }
 
 // Cards come due, come back, are held, wait and are withdrawn, all within a minute.
-const restless = `{"title":"T","facts":[{"id":1,"name":"F","fine":"up","trouble":"down"}],`
-  + `"actions":[{"id":2,"title":"Flip","sets":[{"fact":1,"is_trouble":true}],"times_at_most":9}],`
-  + `"consequences":[{"id":3,"title":"Flop","times_at_most":9,`
-  + `"timing":{"cue":{"action":2},"delay":6},"sets":[{"fact":1,"is_trouble":false}]}],`
-  + `"injects":[{"id":4,"title":"A","waits":true,"needs":[{"fact":1,"is_trouble":true}]},`
-  + `{"id":5,"title":"B","times_at_most":9,"comes_back_after":3},`
-  + `{"id":6,"title":"C","needs":[{"fact":1,"is_trouble":false}]},`
-  + `{"id":7,"title":"D","waits":true,"needs":[{"fact":1,"is_trouble":false}]},`
-  + `{"id":8,"title":"E","is_urgent":true,"times_at_most":9,"comes_back_after":5},`
-  + `{"id":9,"title":"F","timing":{"delay":12}},{"id":10,"title":"G","timing":{"delay":40}}]}`
+const restless = Script {
+  title: "T",
+  facts: [fact],
+  actions: [Action { id: 2, title: "Flip", sets: [trouble(fact.id)], times_at_most: 9 }],
+  consequences: [
+    Consequence {
+      id: 3,
+      title: "Flop",
+      timing: after(:action(2), 6),
+      sets: [fine(fact.id)],
+      times_at_most: 9,
+    },
+  ],
+  injects: [
+    Inject { id: 4, title: "A", needs: [trouble(fact.id)], waits: true },
+    Inject { id: 5, title: "B", times_at_most: 9, comes_back_after: 3 },
+    Inject { id: 6, title: "C", needs: [fine(fact.id)] },
+    Inject { id: 7, title: "D", needs: [fine(fact.id)], waits: true },
+    Inject { id: 8, title: "E", is_urgent: true, times_at_most: 9, comes_back_after: 5 },
+    Inject { id: 9, title: "F", timing: at(12) },
+    Inject { id: 10, title: "G", timing: at(40) },
+  ],
+}
 
 test "whatever she does, R asks just if another card has lately been displaced" {
   set_time_limit(2m)
   var rng = random.new(each(0..30)), onlooker = Onlooker {}
-  tab = open_tab("/")
-  tab.store(:unsent, "script", restless)
-  tab.click("Start the drill")
+  tab = start_drill_of(restless)
   wait(100ms)
   onlooker.look(tab)
 
