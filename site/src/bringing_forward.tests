@@ -3,6 +3,7 @@ import test_tabs { BrowserTab, css, open_tab, wait }
 import ./facilitator {
   click_at, clock, debrief_rows, end_drill, on_offer, read_at, start_drill, wait_until,
 }
+import ./relapse { break_mend_and_break }
 
 with test_tabs
 
@@ -144,6 +145,17 @@ test "untrue news has a Now that's disabled while it counts down, and none once 
   wait_until(tab, "1:15")
   expect kept_back(tab) == ["Timeouts at two seconds", pager, complaint]
   expect tab.count(css(".kept-back button")) == 0
+}
+
+test "a withdrawn card has no Now, though its inject's next card has, and is listed for 45 seconds" {
+  tab = break_mend_and_break()
+  withdrawn = css(".kept-back .withdrawn")
+  expect tab.texts(withdrawn) == ["Alarm"] and tab.count(css(".kept-back button")) == 0
+  expect counting_down(tab) == ["0:05 Alarm (2)"] and tab.is_enabled("Now: Alarm (2)")
+  wait_until(tab, "1:04")
+  expect tab.texts(withdrawn) == ["Alarm"]
+  wait_until(tab, "1:05")
+  expect kept_back(tab).is_empty()
 }
 
 test "a double click brings forward just one card" {

@@ -1,5 +1,7 @@
+import json
 import test_tabs { BrowserTab, css, open_tab, role, wait }
 import ../facilitator { on_offer, read_at, wait_until }
+import ../relapse { relapse }
 
 with test_tabs
 
@@ -189,6 +191,21 @@ test "a form and its row warn of a comeback until there's a time for it" {
   expect on_offer(tab) == ["The pager goes off"]
   wait(1s)
   expect on_offer(tab) == ["The pager goes off", "First complaint (2)"]
+}
+
+test "a row warns of a dead end and then of a comeback, and its form of just the comeback" {
+  tab = open_tab("/script")
+  tab.store(:unsent, "script", json.encode(relapse))
+  tab.click(role(:tab, "Actions"))
+  tab.click("Delete Break")
+  tab.click(role(:tab, "Injects"))
+  tab.click("Edit Alarm")
+  tab.type("Times at most", "1")
+  tab.type("Comes back after", "0:10")
+  expect form_warnings(tab) == [cant_come_back]
+  tab.click("Save")
+  expect tab.texts(css(".summary .alert"))
+    == ["This can never come up. Nothing leads to the change to “Payments: down”.", cant_come_back]
 }
 
 test "an opened file's inject is warned of just if it promises a comeback that doesn't come" {

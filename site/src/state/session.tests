@@ -1,6 +1,8 @@
 import json
 import test_tabs { BrowserTab, css, open_tab, wait }
-import ../facilitator { clock, end_drill, read_out, start_drill, start_drill_of }
+import ../facilitator {
+  clock, end_drill, on_offer, read_out, start_drill, start_drill_of, wait_until,
+}
 import ../rules/script { Inject, at }
 
 with test_tabs
@@ -104,6 +106,38 @@ test "the notice of an absence goes once the clock runs again" {
   expect clock(tab) == "0:05" and tab.count(css(".toast")) == 0
 }
 
+test "OK takes down the notice of an absence, and the clock stays paused until a reading" {
+  before = start_drill()
+  wait_until(before, "0:30")
+  before.close()
+  wait(16m)
+  tab = open_tab("/")
+  wait(each(0s, 1m))
+  expect tab.has_text(css(".toast"), "You were away")
+  tab.click("OK")
+  wait(10s)
+  expect tab.count(css(".toast")) == 0 and clock(tab) == "0:30" and tab.is_visible("Paused")
+  read_out(tab, "The pager goes off")
+  wait(5s)
+  expect clock(tab) == "0:35" and tab.is_visible("Running")
+}
+
+test "a move that saves the pause for an absence tells of it again, unless the clock then runs" {
+  start_drill().close()
+  wait(16m)
+  tab = open_tab("/")
+  tab.click("OK")
+  (controls, notices): (List<Text>, Int) = each(
+    (["Call Paylane"], 1),
+    (["Call Paylane", "OK", "Declare an incident"], 0),
+    (["I've read it out: The pager goes off"], 0),
+    (["End drill", "End and debrief"], 0),
+  )
+  for control in controls { tab.click(control) }
+  wait(5s)
+  expect tab.count(css(".toast"), showing: "You were away") == notices
+}
+
 test "an absence is measured from the time that an earlier version noted" {
   tab = start_drill()
   wait(2m)
@@ -139,6 +173,30 @@ test "the page waits 20 seconds after one skip before it makes another" {
   expect clock(tab) == "2:19"
   wait(1s)
   expect clock(tab) == "2:30"
+}
+
+test "Undo takes back each move in turn, and names it" {
+  tab = start_drill()
+  read_out(tab, "The pager goes off")
+  for control in ["Declare an incident", "Skip ahead", "In a minute: First complaint"] {
+    tab.click(control)
+  }
+
+  for _ in 0..2 { tab.click("Hold the news") }
+  for undone in [
+    "releasing the news",
+    "holding the news",
+    "putting off “First complaint”",
+    "the skip to 1:15",
+    "ticking “Declare an incident”",
+    "reading “The pager goes off”",
+  ] {
+    tab.click("Undo")
+    expect tab.texts(css(".toast")) == ["Undid {undone}. ×"]
+    tab.click("Dismiss")
+  }
+
+  expect tab.is_disabled("Undo") and on_offer(tab) == ["The pager goes off"]
 }
 
 test "saved drills that are damaged are reported" {

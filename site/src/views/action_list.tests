@@ -151,3 +151,16 @@ test "a double click on an empty box ticks it once" {
   wait(1s)
   expect on_offer(tab) == ["The pager goes off", "This morning's release"]
 }
+
+test "an untick leaves a later skip, and the news that the tick withdrew was due all through it" {
+  tab = start_drill()
+  tab.click("Drop: The pager goes off")
+  click_at(tab, "2:35", "Drop: First complaint")
+  tab.click("Drop: A confident guess")
+  click_at(tab, "2:40", "Update the status page")
+  tab.click("Skip ahead")
+  expect clock(tab) == "5:00"
+  untick(tab, "Update the status page")
+  expect clock(tab) == "5:00" and on_offer(tab) == ["Called out in public"]
+  expect debrief_rows(tab, "Called out") == ["Called out in public | 4:00 | – | – | Not read out"]
+}

@@ -1,5 +1,7 @@
 import test_tabs { css, open_tab, wait }
-import ../facilitator { end_drill, play_short_drill, read_out, start_drill }
+import ../facilitator {
+  click_at, debrief_rows, end_drill, play_short_drill, read_at, read_out, start_drill, wait_until,
+}
 
 with test_tabs
 
@@ -33,6 +35,31 @@ test "a response time says how much of it was skipped" {
   end_drill(tab)
   expect tab.texts(css("tbody td"))[3] == "(1:05 of it skipped) 1:15"
   expect tab.is_visible("1 of 2")
+}
+
+test "the table and the Markdown give the same times, and the table sorts by response time" {
+  (pager, complaint, guess) = ("The pager goes off", "First complaint", "A confident guess")
+  tab = start_drill()
+  read_at(tab, "0:10", pager)
+  click_at(tab, "0:20", "Skip ahead")
+  read_at(tab, "1:20", complaint)
+  click_at(tab, "1:30", "Brief the support team")
+  click_at(tab, "1:40", "Declare an incident")
+  wait_until(tab, "2:40")
+  expect debrief_rows(tab, pager)
+    == ["{pager} | 0:00 | 0:10 | (0:55 of it skipped) 1:30 | Declare an incident"]
+  expect tab.texts(css(".stats dt + dd"))[2] == "0:50"
+
+  tab.click("Copy")
+  lines = (tab.copied() else "").lines()
+  expect lines.has("- Median response: 0:50")
+  expect lines.has("| {pager} | 0:00 | 0:10 | 1:30 (0:55 skipped) | Declare an incident |")
+
+  titles = css("tbody td:first-child")
+  tab.click("Response time")
+  expect tab.texts(titles) == [complaint, pager, guess]
+  tab.click("Response time")
+  expect tab.texts(titles) == [pager, complaint, guess]
 }
 
 test "a drill that's ended at once has a debrief with no times in it" {

@@ -3,6 +3,7 @@ import test_tabs { BrowserTab, css, wait }
 import ../facilitator {
   click_at, debrief_rows, end_drill, on_offer, start_drill, start_drill_of, wait_until,
 }
+import ../relapse { break_mend_and_break }
 import ../rules/script { Action, Consequence, Fact, Inject, Script, after, at, fine, trouble }
 
 with test_tabs
@@ -92,6 +93,19 @@ test "R doesn't record the next card if a repeat of one that she has read is wit
   wait(9s)
   tab.press("r")
   expect on_offer(tab) == ["Other"] and heard(tab) == ["Mine"]
+}
+
+test "R asks about a card that follows a withdrawn one of the same inject" {
+  tab = break_mend_and_break()
+  wait_until(tab, "0:26")
+  expect on_offer(tab).is_empty()
+  wait_until(tab, "0:27")
+  expect on_offer(tab) == ["Alarm (2)"]
+  wait_until(tab, "0:28")
+  tab.press("r")
+  expect heard(tab).is_empty() and tab.has_text(css(".toast"), "press R again")
+  tab.press("r")
+  expect heard(tab) == ["Alarm (2)"]
 }
 
 test "R records a repeat at the first press" {
@@ -226,6 +240,18 @@ test "R doesn't ask about a card from the drill before" {
   tab.click("Start the drill")
   tab.press("r")
   expect heard(tab) == ["The pager goes off"]
+}
+
+test "R doesn't ask about a card that was displaced before a reload" {
+  tab = start_drill()
+  tab.click("I've read it out: The pager goes off")
+  tab.click("Hold the news")
+  click_at(tab, "2:35", "Now: The sale is coming")
+  tab.click("Hold the news")
+  tab.reload()
+  wait_until(tab, "2:40")
+  tab.press("r")
+  expect heard(tab) == ["First complaint"] and tab.is_visible("Read at 2:40")
 }
 
 // What she has seen at the top of the pile, going by the screen alone.
