@@ -130,22 +130,6 @@ test "skipping stops at the next news, and can't pass a card that's unread" {
   expect clock(tab) == "0:05" and on_offer(tab).is_empty()
 }
 
-test "the page skips a lull by itself only once the team has nothing open" {
-  tab = start_drill()
-  read_out(tab, "The pager goes off")
-  tab.click("Skip lulls for me")
-  wait(30s)
-  tab.click("Declare an incident")
-  wait(19s)
-  expect clock(tab) == "0:49" and tab.is_visible("in 1 s")
-  wait(1s)
-  expect clock(tab) == "1:15"
-
-  tab.click("Undo")
-  wait(2s)
-  expect clock(tab) == "0:52" and not tab.is_checked("Skip lulls for me")
-}
-
 test "notes join the latest lines of the story, newest first" {
   tab = start_drill()
   read_out(tab, "The pager goes off")

@@ -6,9 +6,8 @@ import ../rules/drill { Drill, Move, Taking }
 import ../rules/run { Run, last_seen_after }
 import ../rules/script { Id, Script }
 import ../rules/wording { move_text }
-
-// How many seconds of quiet make a lull that the page may skip by itself.
-pub const patience = 20
+import ./auto_skip
+import ./jotting
 
 // Another tab may have read the same clock a moment later, which doesn't mean that it was set back.
 const jitter = 1s
@@ -29,13 +28,8 @@ live seen_by_old_version = storage.slot<Moment?>("last-seen", none, shows_notice
 live last_seen =
   storage.slot<Moment?>("last-seen", @seen_by_old_version.value, area: :unsent, shows_notice: false)
 
-// A note that has been typed but not yet added.
-live saved_jotting = storage.slot("jotting", "", shows_notice: false)
-
 // The device's time, as of the latest tick or move.
 var wall = Clock.now()
-
-pub var skips_lulls = false
 
 // The clock stands still from here even before that pause is saved, whichever copy of the run turns
 // up.
@@ -47,26 +41,12 @@ pub live current_start = @runs.value.current?.started_at
 pub live is_running = @runs.value.current?.watch is some(:running(_)) and @left_at is none
 pub live end_of_lull = @drill?.end_of_lull()
 pub live last_move = @runs.value.current?.steps.last()?.move
-pub live jotting = @saved_jotting.value
 pub live is_unreadable = @runs.is_unreadable
 pub live is_intact = @runs.value.current?.is_intact() else true
 pub live ended = @runs.value.ended
 
-// The seconds until the page skips by itself. It won't while the team has a clue to think about.
-pub live auto_skip_in: Int? = if @skips_lulls
-    and @is_running
-    and @end_of_lull is not none
-    and @drill?.is_team_idle() == true {
-  max(0, (@runs.value.current?.last_active() else 0) + patience - @time)
-} else {
-  none
-}
-
-task skip_lulls {
-  restart on @auto_skip_in
-
-  if @auto_skip_in == 0 { skip() }
-}
+// The seconds since she last did anything to the drill.
+pub live quiet_for = @time - (@runs.value.current?.last_active() else 0)
 
 task tick {
   restart on @is_running
@@ -125,7 +105,7 @@ pub fn start(script: Script) {
 pub fn finish(started_at: Moment) {
   now = read_clock()
   seen = @last_seen.value
-  last_note = Move.note(@jotting)
+  last_note = Move.note(jotting.text)
   has_ended = @runs.change(it => {
     if it.current?.started_at != started_at { return false }
     var current = it.current.take() else return false
@@ -136,14 +116,12 @@ pub fn finish(started_at: Moment) {
     true
   })
 
-  if has_ended { jot("") }
+  if has_ended { jotting.set("") }
 }
 
-pub fn jot(text: Str) { @saved_jotting.set(text) }
-
 pub fn add_note() {
-  play(:note(@jotting))
-  jot("")
+  play(:note(jotting.text))
+  jotting.set("")
 }
 
 pub fn forget(started_at: Moment) {
@@ -161,18 +139,16 @@ pub fn tick_off(action: Id, nth: Int) {
 
 pub fn skip() { _ = change((current, now) => current.skip_lull(now)) }
 
-pub fn set_skips_lulls(is_on: Bool) { @skips_lulls = is_on }
-
 pub fn undo() {
   @runs.read_again()
   move = copy (@last_move else return)
   toasts.show("Undid {move_text(@drill else return, move)}.")
 
   // Otherwise the page would at once make the same skip again.
-  if move is :skip(_) { @skips_lulls = false }
+  if move is :skip(_) { auto_skip.set_on(false) }
 
   // She may only be undoing it to get at an earlier move.
-  if move is :note(text) { jot("{text.trim()} {@jotting}".trim()) }
+  if move is :note(text) { jotting.put_back(text) }
   _ = change((current, now) => current.undo(now))
 }
 

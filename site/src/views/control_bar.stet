@@ -5,6 +5,7 @@ import widgets/dialog
 import ../rules/drill { Drill }
 import ../rules/seconds { clock_text }
 import ../rules/wording { move_text }
+import ../state/jotting
 import ../state/session
 
 action end_drill() {
@@ -12,7 +13,7 @@ action end_drill() {
 
   started_at = session.current_start else return
   var detail = "It can't be resumed afterward."
-  if not session.jotting.is_blank() { detail += " The note that you're writing will be added." }
+  if not jotting.text.is_blank() { detail += " The note that you're writing will be added." }
   if await dialog.confirm("End the drill?", detail: detail, accept: "End and debrief") {
     session.finish(started_at)
     router.push("/debrief")

@@ -5,6 +5,7 @@ import ../rules/outlook { KeptBack }
 import ../rules/script { Inject }
 import ../rules/seconds { clock_text }
 import ../rules/wording { numbered }
+import ../state/auto_skip
 import ../state/session
 import ./now_button { NowButton }
 import ./open_clues { OpenClues }
@@ -68,13 +69,13 @@ view Lull(drill: Drill) {
           <input
             type="checkbox"
             role="switch"
-            data-tip="After {session.patience} quiet seconds with no clue open"
-            checked={session.skips_lulls}
-            on.change={session.set_skips_lulls(checked)}
+            data-tip="After {auto_skip.patience} quiet seconds with no clue open"
+            checked={auto_skip.is_on}
+            on.change={auto_skip.set_on(checked)}
           />
           "Skip lulls for me"
         </label>
-        if session.auto_skip_in is some(seconds) and seconds < end - drill.now {
+        if auto_skip.seconds_left is some(seconds) and seconds < end - drill.now {
           <span class="badge primary">"in {seconds} s"</span>
         }
       </div>

@@ -1,6 +1,7 @@
 // A field for the facilitator's notes, above the latest lines of the story.
 import ../rules/drill { Drill }
 import ../rules/story
+import ../state/jotting
 import ../state/session
 import ./story_list { StoryList }
 
@@ -18,10 +19,10 @@ pub view Notebook(drill: Drill) {
           aria-label="Note for the debrief"
           placeholder="Jot a note for the debrief"
           autocomplete="off"
-          value={session.jotting}
-          on.input={session.jot(value)}
+          value={jotting.text}
+          on.input={jotting.set(value)}
         />
-        <button class="small ghost" disabled={session.jotting.is_blank()}>"Add note"</button>
+        <button class="small ghost" disabled={jotting.text.is_blank()}>"Add note"</button>
       </div>
     </form>
     <StoryList lines={@newest_first[..min(most_lines, @newest_first.size)]}/>
