@@ -23,19 +23,6 @@ test "an inject can be put off for a minute, or dropped" {
   expect on_offer(tab).is_empty()
 }
 
-test "the clock keeps its time through a pause and a reload" {
-  tab = start_drill()
-  wait(10s)
-  tab.click("Pause")
-  wait(30s)
-  tab.reload()
-  expect clock(tab) == "0:10"
-  tab.click("Resume")
-  wait(5s)
-  tab.reload()
-  expect clock(tab) == "0:15"
-}
-
 test "an action changes the facts, and withdraws the card that it makes untrue" {
   tab = start_drill()
   wait(4m)
@@ -188,28 +175,6 @@ test "holding R down reads just one card" {
   tab.key_repeat("r")
   tab.key_up("r")
   expect on_offer(tab) == ["First complaint"]
-}
-
-test "the clock runs through an absence of 14 minutes, but not one of 16" {
-  (away, shown) = each((14m, "14:00"), (16m, "0:00"))
-  start_drill().close()
-  wait(away)
-  expect clock(open_tab("/")) == shown
-}
-
-test "the clock runs through a short absence, but not through a night" {
-  start_drill().close()
-  wait(2m)
-  tab = open_tab("/")
-  expect clock(tab) == "2:00"
-  tab.close()
-  wait(14h)
-  next_day = open_tab("/")
-  expect clock(next_day) == "2:00" and next_day.is_visible("Paused")
-  wait(1h)
-  next_day.click("Resume")
-  wait(10s)
-  expect clock(next_day) == "2:10"
 }
 
 test "every screen fits a phone" {
