@@ -37,11 +37,7 @@ task warn_of_damage {
 view Layout(children: view()) {
   live screen: Text = router.segments().first() else ""
 
-  // The keys are heard here, since a click in the header takes the focus out of the console.
-  <div
-    class="shell"
-    on.keydown={if @screen == "" and session.drill is not none { keys.press(event) }}
-  >
+  <div class="shell" on.keydown={keys.press(event)}>
     <header>
       <a class="brand" href="/"><Icon name={icons.siren}/>"Outage Drill"</a>
       <nav>
@@ -66,8 +62,7 @@ view Layout(children: view()) {
     </header>
     children()
     <dialog.ConfirmDialog/>
-    // A toast would hand the focus back to the note's field, which would then take the keys.
-    <toasts.ToastList on.pointerdown={Window.focus("console")}/>
+    <toasts.ToastList on.pointerdown={keys.rest_focus()}/>
     <tooltips.Tooltips/>
   </div>
 }

@@ -144,39 +144,6 @@ test "two tabs that work one drill lose none of each other's moves" {
   expect on_offer(other).is_empty()
 }
 
-test "the keys run a drill, except while a note is being typed" {
-  tab = start_drill()
-  for key in ["r", "s", "p", "h"] { tab.press(key) }
-  wait(5s)
-  expect clock(tab) == "1:15" and tab.is_visible("Swamped, 1 clue open")
-  tab.press("ctrl+z")
-  tab.press("n")
-  tab.press("r")
-  expect on_offer(tab) == ["First complaint"] and tab.is_focused("Note for the debrief")
-}
-
-test "R reads the top card on offer, and not an earlier one that's kept back" {
-  tab = start_drill()
-  read_out(tab, "The pager goes off")
-  tab.click("Hold the news")
-  wait(75s)
-  tab.click("Check recent deploys")
-  wait(20s)
-  expect tab.texts(css(".kept-back span")) == ["First complaint"]
-  expect on_offer(tab) == ["This morning's release"]
-  tab.press("r")
-  expect on_offer(tab).is_empty() and tab.is_visible("Read at 1:35")
-}
-
-test "holding R down reads just one card" {
-  tab = start_drill()
-  wait(75s)
-  tab.key_down("r")
-  tab.key_repeat("r")
-  tab.key_up("r")
-  expect on_offer(tab) == ["First complaint"]
-}
-
 test "every screen fits a phone" {
   set_time_limit(2m)
   tab = start_drill()

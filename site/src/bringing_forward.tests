@@ -164,16 +164,6 @@ test "a double click brings forward just one card" {
   expect on_offer(tab) == [pager, complaint]
 }
 
-test "R works after Now, but asks twice if that put another card on top" {
-  tab = hold_after_the_pager()
-  click_at(tab, "1:15", "Now: {guess}")
-  click_at(tab, "1:20", "Now: {complaint}")
-  tab.press("r")
-  expect on_offer(tab) == [complaint, guess] and tab.has_text(css(".toast"), "press R again")
-  tab.press("r")
-  expect on_offer(tab) == [guess]
-}
-
 test "another tab offers the card too, but the room isn't shown it until it's read" {
   tab = start_drill()
   (other, room) = (open_tab("/"), open_tab("/room"))

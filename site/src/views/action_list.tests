@@ -12,7 +12,7 @@ fn start_pinging() -> BrowserTab {
 }
 
 // Pings at 0:00, 0:10 and 0:20.
-fn ping_three_times() -> BrowserTab {
+pub fn ping_three_times() -> BrowserTab {
   tab = start_pinging()
   for control in ["Ping", "Again: Ping", "Again: Ping"] {
     tab.click(control)
@@ -56,13 +56,6 @@ test "a double click adds one taking, and on a yes unticks one" {
   wait(1s)
   tab.double_click("Untick it")
   expect takings(tab).size == 2 and tab.count(css("dialog")) == 0
-}
-
-test "the keys still work when the control that was pressed has gone" {
-  tab = ping_three_times()
-  if each(true, false) { untick(tab, each("Ping (2)", "Ping (3)")) }
-  tab.press("p")
-  expect tab.is_visible("Paused")
 }
 
 test "a tick in a tab that's out of date doesn't repeat another tab's" {

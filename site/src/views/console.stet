@@ -10,7 +10,7 @@ import ./notebook { Notebook }
 import ./parts { DamageWarning }
 
 pub view DrillConsole(drill: Drill) {
-  <main id="console" class="console" tabindex="-1">
+  <main id={keys.resting_place_id} class="console" tabindex="-1">
     <h1 class="sr-only">{drill.script.title}</h1>
     <ControlBar drill={drill}/>
     if not session.is_intact { <DamageWarning/> }

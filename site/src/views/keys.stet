@@ -1,8 +1,8 @@
 // Keys for a facilitator who'd rather keep her eyes on the table.
+import router
 import widgets/shortcuts { Command }
-import widgets/toasts
-import ../rules/log { Card }
 import ../state/session
+import ../state/top_card
 
 type Shortcut = read_out | skip | pause | hold | note | undo
 
@@ -15,54 +15,27 @@ const commands: List<Command<Shortcut>> = [
   Command { id: :undo, label: "Undo", keys: "mod+z" },
 ]
 
-// About the longest that it takes to read a card aloud.
-const reading_time = 15s
-
 var listener = shortcuts.Listener()
 
-live top_card = session.drill?.top_card()
-var last_top_card: Card? = none
+// The id of the element that takes the focus when no control should have it, so that the keys work.
+pub const resting_place_id = "keys-resting-place"
 
-// When each card last lost its place on top before she had dealt with it. She may still be reading
-// any of the recent ones.
-var displaced = Map<Card, MonotonicTime>()
+// A toast hands the focus back to where it was. If that's the note's field, it would take the keys.
+pub fn rest_focus() { Window.focus(resting_place_id) }
 
-// Whether R has asked about the card that's on top now.
-var has_asked = false
-
-task watch_top_card {
-  restart on @top_card
-
-  @has_asked = false
-  before = replace(edit @last_top_card, @top_card) else return
-  if session.drill?.is_put_away(before) == false { @displaced[before] = Clock.monotonic() }
-}
-
-task forget_last_drill {
-  restart on session.current_start
-
-  @displaced.clear()
-}
-
-// The key names no card, so it mustn't start a response time for one that nobody has heard.
-fn read_top_card() {
-  top = @top_card else return
-  now = Clock.monotonic()
-  if not @has_asked and @displaced.any((card, at) => card != top and now - at < reading_time) {
-    @has_asked = true
-    toasts.show("The top card has just changed. If you've read the new one, press R again.")
-  } else {
-    session.play(:read_out(top.inject))
-  }
-}
-
+// The keys work on a drill's screen. The page's frame sends them here, since a click in its header
+// takes the focus out of the console. None comes from a dialog, and the listener leaves a text
+// field its own.
 pub fn press(key: KeyEvent) {
+  is_drill_on_show = router.segments().is_empty() and session.drill is not none
+  if not is_drill_on_show { return }
+
   // A key that's held down would otherwise go through the whole pile of cards.
   if key.repeat { return }
 
   shortcut = @listener.press(key, commands) else return
   match shortcut {
-    :read_out => read_top_card()
+    :read_out => top_card.record_as_read()
     :skip => session.skip()
     :pause => session.set_running(not session.is_running)
     :hold => session.play(:hold_news(session.drill?.is_holding == false))
