@@ -94,7 +94,7 @@ test "the taking that cued a card can't be unticked until its Now is undone" {
   script.injects[1].timing = after(:action(apologize), 30)
 
   now = Clock.now()
-  taking = Taking { action: apologize, time: 1, at: 0 }
+  taking = Taking { action: apologize, number: 1, at: 0 }
   var run = Run(script, now)
   expect run.play(:act(apologize), now) and run.play(:bring_forward(complaint), now)
   expect not run.untick(taking, now)

@@ -33,7 +33,7 @@ pub fn clues(drill: Drill) -> List<Clue> {
   found.values()
 }
 
-pub fn Clue.title(self) -> Text { numbered(@inject.title, @card.time) }
+pub fn Clue.title(self) -> Text { numbered(@inject.title, @card.number) }
 
 pub fn Clue.reading(self) -> Reading? {
   if @fate is :heard(reading) { reading } else { none }
@@ -79,7 +79,7 @@ pub fn fate_text(drill: Drill, fate: Fate) -> Text {
     :withdrawn(_, need) => "Withdrawn ({state_text(drill.script, need.opposite())})"
     :heard(reading) => match reading.outcome {
       :not_needed => "Needed no answer"
-      :anticipated => "Already dealt with"
+      :dealt_with => "Already dealt with"
       :awaited => "Unanswered"
       :set_aside => "Set aside unanswered"
       :answered(_, some(action)) => title_of(drill.script, action)

@@ -10,10 +10,10 @@ part moves
 part news
 part passing_time
 
-// One of the times that the team took an action, which count from 1.
-pub data Taking { action: Id, time: Int, at: Seconds }
+// One of the times that the team took an action. Its takings are numbered from 1.
+pub data Taking { action: Id, number: Int, at: Seconds }
 
-// A card that was put off returns as the same card, and uses no time.
+// A card that was put off returns as the same card, and doesn't count toward its limit again.
 pub data Countdown { due: Int, is_put_off: Bool = false }
 
 pub type Drill {
@@ -31,7 +31,7 @@ pub type Drill {
   pub readonly brought_forward: Set<Id> = Set(),
   // The injects for which the team has taken an answer since they were last cued, other than one
   // that went to an earlier reading.
-  forestalled: Set<Id> = Set(),
+  dealt_with_since_cue: Set<Id> = Set(),
   pub readonly responses: Responses = Responses(),
   pub readonly is_holding: Bool = false,
   pub readonly entries: List<Entry> = [],
@@ -42,7 +42,7 @@ pub type Drill {
   // Nothing happens more often than its limit, going by the log.
   claim are_within_limits(@script, @used, @entries)
 
-  // What has been cued has a time left for when it comes due.
+  // What has been cued is under its limit, so it can come due.
   claim have_times_left(@script, @used, @timers)
 
   // Only a card can be put off.
@@ -126,8 +126,8 @@ pub fn Drill.act(edit self, id: Id) -> Bool {
   action = @script.actions.first_where(it => it.id == id) else return false
   if not @has_times_left(id) { return false }
   answered = @responses.answered_by(id)
-  @use_time(id, :acted(id, answered))
-  @forestall(id, answered)
+  @count_toward_limit(id, :acted(id, answered))
+  @note_dealt_with(id, answered)
   @responses.answer_by_action(id, @now)
   @change_facts(action.sets)
   @start_timers(:action(id))
@@ -135,17 +135,17 @@ pub fn Drill.act(edit self, id: Id) -> Bool {
   true
 }
 
-fn Drill.forestall(edit self, action: Id, answered: [Card]) {
+fn Drill.note_dealt_with(edit self, action: Id, answered: [Card]) {
   claim every id: Id {
-    @forestalled.has(id)
-      == (old @forestalled.has(id)
+    @dealt_with_since_cue.has(id)
+      == (old @dealt_with_since_cue.has(id)
         or (@script.injects.any(it => it.id == id and it.answers.has(action))
           and not answered.any(it => it.inject == id)))
   }
 
   for inject in @script.injects {
     if inject.answers.has(action) and not answered.any(it => it.inject == inject.id) {
-      @forestalled.add(inject.id)
+      @dealt_with_since_cue.add(inject.id)
     }
   }
 }
@@ -154,7 +154,7 @@ pub fn Drill.takings(self, action: Id) -> List<Taking> {
   var takings = List<Taking>()
   for entry in @entries {
     if entry.event is :acted(id, _) and id == action {
-      takings.push(Taking { action, time: takings.size + 1, at: entry.at })
+      takings.push(Taking { action, number: takings.size + 1, at: entry.at })
     }
   }
 
@@ -166,10 +166,10 @@ pub fn Drill.times_used(self, id: Id) -> Int { @used.get(id) else 0 }
 pub fn Drill.has_times_left(self, id: Id) -> Bool { @times_used(id) < @script.limit(id) }
 
 // The inject's latest card, which is the only one that can be in the tray or put off.
-pub fn Drill.card(self, inject: Id) -> Card { Card { inject, time: @times_used(inject) } }
+pub fn Drill.card(self, inject: Id) -> Card { Card { inject, number: @times_used(inject) } }
 
 // Ends the item's countdown, if it has one, and logs that it has happened once more.
-fn Drill.use_time(edit self, id: Id, event: Event) {
+fn Drill.count_toward_limit(edit self, id: Id, event: Event) {
   proved require event.spender() == id and @has_times_left(id)
 
   @timers.swap_remove(id)
@@ -234,7 +234,7 @@ fn Drill.start_timers(edit self, cue: Cue) {
 fn Drill.start_timer(edit self, id: Id, delay: Seconds) {
   if @timers.has(id) or @tray.any(it => it.id == id) or not @has_times_left(id) { return }
   @timers[id] = Countdown { due: @now + delay }
-  @forestalled.swap_remove(id)
+  @dealt_with_since_cue.swap_remove(id)
 }
 
 fn Drill.record(edit self, event: Event) {

@@ -12,7 +12,7 @@ fn drill_at(second: Seconds) -> Drill {
   drill
 }
 
-fn first_card(inject: Id) -> Card { Card { inject, time: 1 } }
+fn first_card(inject: Id) -> Card { Card { inject, number: 1 } }
 
 fn rolled_back_at(second: Seconds) -> List<(Int, Event)> {
   var drill = Drill(Script { ..outage, injects: [] })
@@ -312,7 +312,7 @@ test "a response is timed from the reading to the first action that answers it" 
 test "a clue that the team had already dealt with has no response time" {
   var drill = drill_at(35)
   expect drill.act(apologize) and drill.read_out(complaint)
-  expect drill.responses.readings.map(it => it.outcome) == [:anticipated]
+  expect drill.responses.readings.map(it => it.outcome) == [:dealt_with]
 }
 
 test "an answer with times left deals with a clue only if it's taken after the cue" {
@@ -322,8 +322,8 @@ test "an answer with times left deals with a clue only if it's taken after the c
   (actions, outcome): (List<Id>, Outcome) = each(
     ([apologize, roll_back], :awaited),
     ([apologize, apologize, roll_back], :awaited),
-    ([roll_back, apologize], :anticipated),
-    ([apologize, apologize, apologize, roll_back], :anticipated),
+    ([roll_back, apologize], :dealt_with),
+    ([apologize, apologize, apologize, roll_back], :dealt_with),
   )
 
   var drill = Drill(script)

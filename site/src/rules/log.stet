@@ -2,8 +2,8 @@
 import ./script { Id, State }
 import ./seconds { Seconds }
 
-// One of the times that an inject came due, which count from 1.
-pub data Card { inject: Id, time: Int }
+// One of the times that an inject came due. Its cards are numbered from 1.
+pub data Card { inject: Id, number: Int }
 
 pub type Event =
   | acted(action: Id, answered: List<Card>)

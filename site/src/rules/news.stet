@@ -88,14 +88,14 @@ pub fn Drill.read_out(edit self, id: Id) -> Bool {
 
   // It's already dealt with just if an answer is used up, or has been taken since its cue.
   claim if result and @responses.readings.last() is some(reading) and reading.answers.size > 0 {
-    (reading.outcome is :anticipated)
-      == (old @forestalled.has(id)
+    (reading.outcome is :dealt_with)
+      == (old @dealt_with_since_cue.has(id)
         or any it in reading.answers { not (old self).has_times_left(it) })
   }
 
   inject = @offered().first_where(it => it.id == id) else return false
   @take_from_tray(id)
-  is_dealt_with = @forestalled.has(id) or inject.answers.any(it => not @has_times_left(it))
+  is_dealt_with = @dealt_with_since_cue.has(id) or inject.answers.any(it => not @has_times_left(it))
   @responses.begin(@card(id), inject.answers, is_dealt_with, @now)
   @record(:read_out(@card(id)))
   if inject.comes_back_after is some(interval) { @start_timer(id, interval) }
@@ -163,7 +163,7 @@ pub fn Drill.bring_forward(edit self, id: Id) -> Bool {
       and not @timers.has(id)
   }
 
-  // A card that was held or put off uses no time, and a new one uses one.
+  // A new card counts once toward its limit, and one that was held or put off doesn't count again.
   spec is_new = not was_held and (old @timers).get(id)?.is_put_off == false
   claim if result {
     @times_used(id) == (old self).times_used(id) + if is_new { 1 } else { 0 }
@@ -190,7 +190,7 @@ pub fn Drill.postpone(edit self, id: Id) -> Bool {
 pub fn Drill.drop(edit self, id: Id) -> Bool {
   claim result == (old @tray).any(it => it.id == id)
 
-  // It doesn't come back, and its time stays used.
+  // It doesn't come back, and still counts toward its limit.
   claim identical(@timers, old @timers) and identical(@used, old @used)
 
   if not @take_from_tray(id) { return false }
@@ -269,7 +269,7 @@ fn Drill.fill_tray(edit self) {
   claim @is_up_to_date() and every inject in @script.injects { not @is_due(inject.id) }
   claim identical(@facts, old @facts) and withdraws_only_untrue_news(old self, self)
 
-  // Coming due uses one time, and returning from being put off uses none.
+  // Coming due counts once toward the limit, and returning from being put off doesn't.
   claim every it in @script.injects {
     is_new = (old self).is_due(it.id) and not (old @timers)[it.id].is_put_off
     @times_used(it.id) == (old self).times_used(it.id) + if is_new { 1 } else { 0 }
@@ -297,7 +297,10 @@ fn Drill.come_due(edit self, inject: Inject) {
     and not @script.consequences.any(it => it.id == inject.id)
 
   if @timers.get(inject.id)?.is_put_off == false {
-    @use_time(inject.id, :came_due(Card { inject: inject.id, time: @times_used(inject.id) + 1 }))
+    @count_toward_limit(inject.id, :came_due(Card {
+      inject: inject.id,
+      number: @times_used(inject.id) + 1,
+    }))
   } else {
     @timers.swap_remove(inject.id)
     @record(:returned(@card(inject.id)))

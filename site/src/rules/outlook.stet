@@ -57,7 +57,7 @@ pub fn kept_back(drill: Drill) -> List<KeptBack> {
     }
 
     card = drill.card(inject.id)
-    kept.push(KeptBack { card, title: numbered(inject.title, card.time), reason })
+    kept.push(KeptBack { card, title: numbered(inject.title, card.number), reason })
   }
 
   for entry in drill.entries {

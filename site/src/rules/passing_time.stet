@@ -94,11 +94,11 @@ fn Drill.resolve(edit self, consequence: Consequence) {
 
   claim every i in old @entries.size..@entries.size { @entries[i].event is not :withdrawn(_, _) }
 
-  // It uses up a time or at least a countdown, and gives no time back.
+  // It gets nearer its limit or at least ends a countdown, and nothing gets further from its own.
   claim 0 <= @still_to_happen() <= (old self).still_to_happen()
   claim @still_to_happen() < (old self).still_to_happen() or @timers.size < old @timers.size
 
-  // It happens just if its needs hold. If it's averted, it changes nothing and uses no time.
+  // It happens just if its needs hold. If it's averted, it changes nothing and doesn't count.
   claim if (old @facts).allow(consequence.needs) {
     @times_used(consequence.id) == (old self).times_used(consequence.id) + 1
       and follows_from(old @facts, consequence.sets, @facts)
@@ -112,6 +112,6 @@ fn Drill.resolve(edit self, consequence: Consequence) {
     return
   }
 
-  @use_time(consequence.id, :happened(consequence.id))
+  @count_toward_limit(consequence.id, :happened(consequence.id))
   @change_facts(consequence.sets)
 }

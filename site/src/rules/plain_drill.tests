@@ -5,7 +5,7 @@ import ./script { Cue, Id, Inject, Script, State }
 
 pub data Heard {
   inject: Id,
-  time: Int,
+  number: Int,
   at: Int,
   is_open: Bool,
   can_be_answered: Bool,
@@ -100,7 +100,7 @@ pub fn PlainDrill.play(edit self, move: Move) -> Bool {
       is_open = answers.size > 0 and not answers.any(it => @has_dealt_with(it, id))
       @heard.push(Heard {
         inject: id,
-        time: @times(id),
+        number: @times(id),
         at: @now,
         is_open,
         can_be_answered: is_open,

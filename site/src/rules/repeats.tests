@@ -153,7 +153,7 @@ test "Answered stays with its reading when an untick changes that card's number"
   expect rows(run.drill_at(40))
     == ["Pong, 10: Withdrawn (It: fine)", "Pong (2), 30: Answered off the script"]
 
-  expect run.untick(Taking { action: ping, time: 1, at: 0 }, start + 40s)
+  expect run.untick(Taking { action: ping, number: 1, at: 0 }, start + 40s)
   expect rows(run.drill_at(40)) == ["Pong, 30: Answered off the script"]
 }
 

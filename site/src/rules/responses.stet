@@ -5,8 +5,8 @@ import ./script { Id }
 import ./seconds { Seconds }
 
 pub type Outcome =
-  | not_needed   // The clue asks nothing of the team.
-  | anticipated  // They had dealt with it before they heard it.
+  | not_needed  // The clue asks nothing of the team.
+  | dealt_with  // They had already dealt with it when they heard it.
   | awaited
   | set_aside  // It no longer weighs on the team, though they may yet answer it.
   // There's no action if the facilitator marked it as answered herself.
@@ -14,8 +14,9 @@ pub type Outcome =
 
 pub data Reading {
   key card: Card,
-  // Which reading of its inject this is, from 1. Saved moves go by this, since an untick can change
-  // a card's number by taking away an earlier one that was never read.
+  // Which reading of its inject this is, from 1. Unlike a card's number, it counts only the cards
+  // that were read. Saved moves go by it, and use this name, since an untick can change a card's
+  // number by taking away an earlier one that was never read.
   nth: Int,
   at: Seconds,
   answers: List<Id>,
@@ -57,7 +58,7 @@ pub fn Responses.begin(edit self, card: Card, answers: [Id], is_dealt_with: Bool
   outcome: Outcome = if answers.is_empty() {
     :not_needed
   } else if is_dealt_with {
-    :anticipated
+    :dealt_with
   } else {
     :awaited
   }

@@ -180,11 +180,11 @@ fn without(steps: [Step], taking: Taking) -> List<Step> {
 
   claim result == steps or any i in 0..steps.size { is_taking(steps, i, taking) }
 
-  var others: List<Step> = steps, time = 0
+  var others: List<Step> = steps, number = 0
   for position, step in steps {
     if step.move != :act(taking.action) { continue }
-    time += 1
-    if time == taking.time and step.at == taking.at {
+    number += 1
+    if number == taking.number and step.at == taking.at {
       _ = others.remove(position)
       break
     }
@@ -195,7 +195,7 @@ fn without(steps: [Step], taking: Taking) -> List<Step> {
 
 spec fn is_taking(steps: [Step], position: Int, taking: Taking) -> Bool {
   steps.get(position) == Step { at: taking.at, move: :act(taking.action) }
-    and steps[..position].count(it => it.move == :act(taking.action)) == taking.time - 1
+    and steps[..position].count(it => it.move == :act(taking.action)) == taking.number - 1
 }
 
 // It's false of a run that was damaged in storage, or that a version with other rules saved.

@@ -60,7 +60,7 @@ test "an action can't be unticked once the run has stopped" {
   var run = Run(outage, wall(0))
   expect run.play(:act(roll_back), wall(20))
   run.stop(wall(30))
-  expect not run.untick(Taking { action: roll_back, time: 1, at: 20 }, wall(31))
+  expect not run.untick(Taking { action: roll_back, number: 1, at: 20 }, wall(31))
     and run.steps.size == 1
 }
 
@@ -73,8 +73,8 @@ test "an untick takes back just its own taking, even of two in one second" {
   for move in moves { expect run.play(move, wall(5)) }
 
   // The last is a taking that another tab has unticked.
-  (time, at, left) = each((1, 5, moves[1..]), (2, 5, moves[..2]), (1, 3, moves[..]))
-  expect run.untick(Taking { action: roll_back, time, at }, wall(9))
+  (number, at, left) = each((1, 5, moves[1..]), (2, 5, moves[..2]), (1, 3, moves[..]))
+  expect run.untick(Taking { action: roll_back, number, at }, wall(9))
   expect run.steps.map(it => it.move) == left
 }
 

@@ -13,7 +13,7 @@ type Deed =
   | play(Move)
   | skip_lull
   | undo
-  | untick(action: Id, time: Int)
+  | untick(action: Id, number: Int)
   | pause
   | resume
   | set_clock_back(Duration)
@@ -59,14 +59,14 @@ fn PlainSitting.undo(edit self) {
   @drill = replayed(@drill.script, @moves, @ms / 1000) else panic("Those moves were made before.")
 }
 
-fn PlainSitting.untick(edit self, action: Id, time: Int) -> Bool {
+fn PlainSitting.untick(edit self, action: Id, number: Int) -> Bool {
   if @is_over { return false }
   var others = copy @moves, positions = List<Int>()
   for position, (_, move) in @moves {
     if move == :act(action) { positions.push(position) }
   }
 
-  if positions.get(time - 1) is some(position) { _ = others.remove(position) }
+  if positions.get(number - 1) is some(position) { _ = others.remove(position) }
   @drill = replayed(@drill.script, others, @ms / 1000) else return false
   @moves = others
   true
@@ -116,15 +116,15 @@ fn expect_same_drill(drill: Drill, plain: PlainDrill) {
 
   expect turns == plain.turns
   expect drill.responses.readings.map(
-    it => (it.card.inject, it.card.time, Int(it.at), it.response_time())
-  ) == plain.heard.map(it => (it.inject, it.time, it.at, it.took))
+    it => (it.card.inject, it.card.number, Int(it.at), it.response_time())
+  ) == plain.heard.map(it => (it.inject, it.number, it.at, it.took))
   expect drill.responses.readings.map(it => it.outcome is :awaited)
     == plain.heard.map(it => it.is_open)
 }
 
 fn expect_same_debrief(drill: Drill, sitting: PlainSitting) {
   plain = sitting.drill
-  expect debrief.clues(drill).map(it => (it.inject.id, it.card.time, it.due_at)) == plain.dealt
+  expect debrief.clues(drill).map(it => (it.inject.id, it.card.number, it.due_at)) == plain.dealt
   expect debrief.clues(drill)
       .filter_map(it => it.reading())
       .sorted_by(it => (it.card.inject, it.nth))
@@ -180,10 +180,10 @@ fn expect_same_sitting(edit rng: random.Rng) {
         run.undo(wall)
         sitting.undo()
       }
-      :untick(action, nth) => {
-        shown = run.drill_at(run.time(wall)).takings(action).get(nth - 1)
-        taking = shown else Taking { action, time: nth, at: 0 }
-        expect run.untick(taking, wall) == sitting.untick(action, nth)
+      :untick(action, number) => {
+        shown = run.drill_at(run.time(wall)).takings(action).get(number - 1)
+        taking = shown else Taking { action, number, at: 0 }
+        expect run.untick(taking, wall) == sitting.untick(action, number)
       }
       :pause => {
         run.pause(wall)

@@ -14,12 +14,12 @@ pub fn title_of(script: Script, id: Id) -> Text {
   script.consequences.first_where(it => it.id == id)?.title else "Something deleted"
 }
 
-pub fn numbered(title: Str, time: Int) -> Text {
-  if time > 1 { "{title} ({time})" } else { title }
+pub fn numbered(title: Str, number: Int) -> Text {
+  if number > 1 { "{title} ({number})" } else { title }
 }
 
 pub fn card_title(script: Script, card: Card) -> Text {
-  numbered(title_of(script, card.inject), card.time)
+  numbered(title_of(script, card.inject), card.number)
 }
 
 pub fn state_text(script: Script, state: State) -> Text {

@@ -61,9 +61,9 @@ pub fn forget(started_at: Moment) {
 pub fn play(move: Move) { _ = change((current, now) => current.play(move, now)) }
 
 // If another tab has just ticked the same box, that mustn't count as the team doing it again.
-pub fn tick_off(action: Id, nth: Int) {
+pub fn tick_off(action: Id, number: Int) {
   _ = change(
-    (current, now) => current.times_taken(action) == nth - 1 and current.play(:act(action), now)
+    (current, now) => current.times_taken(action) == number - 1 and current.play(:act(action), now)
   )
 }
 

@@ -92,7 +92,7 @@ test "R records a card that took another's place at a second press, or after 15 
   expect heard(tab) == ["Other"]
 }
 
-test "R records the next card at once when she has dealt with the one above" {
+test "R records the next card at once when she has put away the one above" {
   tab = start_reading([mine, other_below])
   tab.click("{each("I've read it out", "In a minute", "Drop")}: Mine")
   tab.press("r")
@@ -198,16 +198,16 @@ test "R doesn't ask about a card that was displaced before a reload" {
 data Onlooker {
   now: Int = 0,
   top: Text? = none,
-  // Each card that lost that place before she had dealt with it, and when.
+  // Each card that lost that place before she had put it away, and when.
   losses: List<(Text, Int)> = [],
   // Whether R has asked about the card that's there now.
   was_asked: Bool = false,
 }
 
-fn Onlooker.look(edit self, tab: BrowserTab, dealt_with: Text? = none) {
+fn Onlooker.look(edit self, tab: BrowserTab, put_away: Text? = none) {
   top: Text? = on_offer(tab).first()
   if top == @top { return }
-  if @top is some(before) and before != dealt_with { @losses.push((before, @now)) }
+  if @top is some(before) and before != put_away { @losses.push((before, @now)) }
   @top = top
   @was_asked = false
 }
@@ -223,7 +223,7 @@ fn Onlooker.press_r(edit self, tab: BrowserTab) {
   tab.press("r")
   expect on_offer(tab).has(top) == should_ask
   @was_asked = should_ask
-  @look(tab, dealt_with: top)
+  @look(tab, put_away: top)
 }
 
 // Cards come due, come back, are held, wait and are withdrawn, all within a minute.
@@ -271,7 +271,7 @@ test "whatever she does, R asks just if another card has lately been displaced" 
       4..=5 if not offers.is_empty() => {
         card = offers[rng.below(min(2, offers.size))]
         tab.click("{["I've read it out", "In a minute", "Drop"][rng.below(3)]}: {card}")
-        onlooker.look(tab, dealt_with: card)
+        onlooker.look(tab, put_away: card)
       }
       6..=7 => tab.click("Hold the news")
       8 => tab.click(if tab.is_checked("Flip") { "Again: Flip" } else { "Flip" })

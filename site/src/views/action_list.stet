@@ -41,8 +41,8 @@ view ActionRow(action: Action, takings: [Taking]) {
 
   <div class="takings">
     <div>
-      for time in 1..=boxes {
-        <Tick action={action} time={time} taking={takings.get(time - 1)}/>
+      for number in 1..=boxes {
+        <Tick action={action} number={number} taking={takings.get(number - 1)}/>
       }
     </div>
     if 0 < takings.size < action.times_at_most {
@@ -57,8 +57,8 @@ view ActionRow(action: Action, takings: [Taking]) {
   </div>
 }
 
-view Tick(action: Action, time: Int, taking: Taking?) {
-  title = numbered(action.title, time)
+view Tick(action: Action, number: Int, taking: Taking?) {
+  title = numbered(action.title, number)
 
   <label class="action" class.taken={taking is not none}>
     <input
@@ -69,7 +69,7 @@ view Tick(action: Action, time: Int, taking: Taking?) {
         if taking is some(it) {
           ask_to_untick(it, title)
         } else {
-          session.tick_off(action.id, time)
+          session.tick_off(action.id, number)
         }
       }
     />

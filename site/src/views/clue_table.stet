@@ -20,7 +20,7 @@ ClueRow is fields.Fields
 fn row_for(drill: Drill, clue: Clue) -> ClueRow {
   reading = clue.reading()
   ClueRow {
-    id: "{clue.card.inject} {clue.card.time}",
+    id: "{clue.card.inject} {clue.card.number}",
     title: clue.title(),
     due: clue.due_at,
     read_at: reading.map(it => Int(it.at)),

@@ -16,7 +16,7 @@ pub view NewsDesk(drill: Drill) {
     <h2 class="eyebrow">"Read out now"</h2>
     <div class="offered" tabindex="-1" aria-live="polite">
       for inject in drill.offered() key drill.card(inject.id) {
-        <Offer inject={inject} title={numbered(inject.title, drill.card(inject.id).time)}/>
+        <Offer inject={inject} title={numbered(inject.title, drill.card(inject.id).number)}/>
       }
     </div>
     if drill.offered().is_empty() { <Lull drill={drill}/> }

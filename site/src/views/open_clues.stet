@@ -19,7 +19,7 @@ pub view OpenClues(drill: Drill) {
 
 view OpenClue(drill: Drill, reading: Reading) {
   inject = drill.script.inject(reading.card.inject) else return
-  title = numbered(inject.title, reading.card.time)
+  title = numbered(inject.title, reading.card.number)
   answers = reading.answers.map(it => "“{title_of(drill.script, it)}”")
 
   <article class="panel open-clue channel-{inject.channel.name}">
