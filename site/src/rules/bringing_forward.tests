@@ -1,6 +1,5 @@
 // Cards that are brought forward in the small outage, followed by hand.
 import ./by_hand { drill_after, on_offer, rows }
-import ./drill { Move, Taking }
 import ./run { Run }
 import ./script { after, trouble }
 import ./small_outage {

@@ -5,10 +5,13 @@ import ./responses { Reading, Responses }
 import ./script { Consequence, Cue, Id, Inject, Script, State }
 import ./seconds { Seconds, max_seconds }
 
+part bringing_forward
+part closing_clues
 part lulls
 part moves
 part news
 part passing_time
+part tray
 
 // One of the times that the team took an action. Its takings are numbered from 1.
 pub data Taking { action: Id, number: Int, at: Seconds }
