@@ -56,6 +56,30 @@ pub proof fn responses_are_timed_from_the_moves(run: Run, time: Seconds) {
   replayed_readings_are_on_record(run.script, run.steps)
 }
 
+// In any drill, a clue is read out, time passes, and the team answers it. However long it had been
+// due or held back, their time is just what passed since the reading. The claim above would still
+// hold if no answer were ever timed, and this one wouldn't.
+pub fn is_timed_from_the_reading(
+  take drill: Drill,
+  inject: Id,
+  action: Id,
+  later: Seconds,
+) -> Bool {
+  claim result
+
+  read_at = drill.now
+  position = drill.responses.readings.size
+  if later < read_at or not drill.read_out(inject) { return true }
+
+  reading = drill.responses.readings[position]
+  if not reading.is_unanswered() or not reading.answers.has(action) { return true }
+
+  drill.skip_to(later)
+  if not drill.act(action) { return true }
+
+  drill.responses.readings[position].response_time() == later - read_at
+}
+
 spec fn is_on_record(reading: Reading, steps: [Step]) -> Bool {
   steps.has(Step { at: reading.at, move: :read_out(reading.card.inject) })
     and if reading.outcome is :answered(at, action) {
