@@ -57,7 +57,7 @@ pub fn some_script(edit rng: random.Rng) -> Script {
   script
 }
 
-fn some_move(edit rng: random.Rng, drill: Drill) -> Move {
+pub fn some_move(edit rng: random.Rng, drill: Drill) -> Move {
   inject = 30 + rng.below(3)
   match rng.below(14) {
     0 | 1 => :act(10 + rng.below(3))

@@ -34,9 +34,7 @@ pub view UpcomingList(drill: Drill) {
         <li class.muted={not item.is_true_now}>
           <time>{clock_text(item.due_in)}</time>
           <div><span>{item.title}</span><small>{item.detail}</small></div>
-          if item.is_inject {
-            <NowButton inject={item.id} title={item.title} disabled={not item.is_true_now}/>
-          }
+          <NowButton inject={item.id} title={item.title} state={item.now_state}/>
         </li>
       }
       if @upcoming.size > most_upcoming {

@@ -21,7 +21,7 @@ pub view NewsDesk(drill: Drill) {
     </div>
     if drill.offered().is_empty() { <Lull drill={drill}/> }
   </section>
-  <KeptBackList drill={drill} items={outlook.kept_back(drill)}/>
+  <KeptBackList items={outlook.kept_back(drill)}/>
   <OpenClues drill={drill}/>
 }
 
@@ -85,7 +85,7 @@ view Lull(drill: Drill) {
   </div>
 }
 
-view KeptBackList(drill: Drill, items: [KeptBack]) {
+view KeptBackList(items: [KeptBack]) {
   if items.is_empty() { return }
   <section>
     <h2 class="eyebrow">"Kept from the team"</h2>
@@ -97,9 +97,7 @@ view KeptBackList(drill: Drill, items: [KeptBack]) {
             <span class.withdrawn={item.is_withdrawn}>{item.title}</span>
             <small>{item.reason}</small>
           </div>
-          if not item.is_withdrawn and drill.can_bring_forward(item.card.inject) {
-            <NowButton inject={item.card.inject} title={item.title}/>
-          }
+          <NowButton inject={item.card.inject} title={item.title} state={item.now_state}/>
         </li>
       }
     </ul>
