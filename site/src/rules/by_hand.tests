@@ -24,5 +24,5 @@ pub fn on_offer(drill: Drill) -> List<Text> {
 
 // Each card's title, when it came due and what became of it.
 pub fn rows(drill: Drill) -> List<Text> {
-  debrief.clues(drill).map(it => "{it.title()}, {it.due_at}: {debrief.fate_text(drill, it.fate)}")
+  debrief.clue_rows(drill).map(it => "{it.title}, {it.due}: {it.outcome}")
 }

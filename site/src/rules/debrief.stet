@@ -1,9 +1,10 @@
 // The figures that a debrief is made of.
+import fields
 import ./drill { Drill }
 import ./log { Card }
 import ./responses { Reading }
 import ./script { Inject, State }
-import ./wording { numbered, state_text, title_of }
+import ./wording { card_title, state_text, title_of }
 
 pub data Span { from: Int, to: Int }
 
@@ -11,6 +12,19 @@ pub type Fate = heard(Reading) | withdrawn(at: Int, need: State) | dropped(at: I
 
 // One time that an inject came due, and what became of that card.
 pub data Clue { key card: Card, inject: Inject, due_at: Int, fate: Fate = :unread }
+
+// A clue as the debrief's table and its Markdown both give it.
+pub data ClueRow {
+  id: Text,
+  title: Text,
+  due: Int,
+  read_at: Int?,
+  response: Int?,
+  skipped: Int,
+  outcome: Text,
+}
+
+pub ClueRow is fields.Fields
 
 pub data Summary { asked: Int, answered: Int, median: Int?, slowest: Reading?, never_heard: Int }
 
@@ -33,10 +47,23 @@ pub fn clues(drill: Drill) -> List<Clue> {
   found.values()
 }
 
-pub fn Clue.title(self) -> Text { numbered(@inject.title, @card.number) }
-
 pub fn Clue.reading(self) -> Reading? {
   if @fate is :heard(reading) { reading } else { none }
+}
+
+pub fn clue_rows(drill: Drill) -> List<ClueRow> { clues(drill).map(clue => clue_row(drill, clue)) }
+
+fn clue_row(drill: Drill, clue: Clue) -> ClueRow {
+  reading = clue.reading()
+  ClueRow {
+    id: "{clue.card.inject} {clue.card.number}",
+    title: card_title(drill.script, clue.card),
+    due: clue.due_at,
+    read_at: reading.map(it => Int(it.at)),
+    response: reading?.response_time(),
+    skipped: reading.map(it => skipped_within(drill, it)) else 0,
+    outcome: fate_text(drill, clue.fate),
+  }
 }
 
 pub fn summary(drill: Drill) -> Summary {
@@ -72,7 +99,7 @@ pub fn skipped_within(drill: Drill, reading: Reading) -> Int {
   skips(drill).sum(it => max(0, min(it.to, answered_at) - max(it.from, reading.at)))
 }
 
-pub fn fate_text(drill: Drill, fate: Fate) -> Text {
+fn fate_text(drill: Drill, fate: Fate) -> Text {
   match fate {
     :unread => "Not read out"
     :dropped(_) => "Dropped"

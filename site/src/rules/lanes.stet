@@ -4,7 +4,7 @@ import ./drill { Drill }
 import ./responses { Reading }
 import ./script { Fact }
 import ./seconds { clock_text }
-import ./wording { title_of }
+import ./wording { card_title, title_of }
 
 pub table Shape | label: Str             | is_point: Bool {
   fine          | "Fine"                 | false
@@ -51,7 +51,10 @@ fn stretch(fact: Fact, is_trouble: Bool, from: Int, to: Int) -> Mark {
 }
 
 pub fn of_clues(drill: Drill) -> List<Lane> {
-  debrief.clues(drill).map(clue => Lane { title: clue.title(), marks: clue_marks(clue, drill.now) })
+  debrief.clues(drill).map(clue => Lane {
+    title: card_title(drill.script, clue.card),
+    marks: clue_marks(clue, drill.now),
+  })
 }
 
 fn clue_marks(clue: Clue, end: Int) -> List<Mark> {

@@ -1,5 +1,5 @@
 // A debrief as Markdown, for a team's wiki or chat.
-import ./debrief { Clue }
+import ./debrief { ClueRow }
 import ./drill { Drill }
 import ./seconds { clock_text, clock_text_or_dash }
 import ./story
@@ -20,7 +20,7 @@ pub fn markdown(drill: Drill, date: Str, is_intact: Bool) -> Text {
     "|-|-:|-:|-:|-|",
   ]
 
-  lines += debrief.clues(drill).map(clue => clue_row(drill, clue))
+  lines += debrief.clue_rows(drill).map(table_line)
   lines += ["", "## Timeline", ""]
   for line in story.tell(drill) {
     lines.push("- {clock_text(line.at)} **{line.strand.label}** {escaped(line.text)}")
@@ -29,18 +29,16 @@ pub fn markdown(drill: Drill, date: Str, is_intact: Bool) -> Text {
   lines.join("\n") + "\n"
 }
 
-fn clue_row(drill: Drill, clue: Clue) -> Text {
-  reading = clue.reading()
-  var response = clock_text_or_dash(reading?.response_time())
-  skipped = reading.map(it => debrief.skipped_within(drill, it)) else 0
-  if skipped > 0 { response += " ({clock_text(skipped)} skipped)" }
+fn table_line(row: ClueRow) -> Text {
+  var response = clock_text_or_dash(row.response)
+  if row.skipped > 0 { response += " ({clock_text(row.skipped)} skipped)" }
 
   cells = [
-    escaped(clue.title()),
-    clock_text(clue.due_at),
-    clock_text_or_dash(reading.map(it => Int(it.at))),
+    escaped(row.title),
+    clock_text(row.due),
+    clock_text_or_dash(row.read_at),
     response,
-    escaped(debrief.fate_text(drill, clue.fate)),
+    escaped(row.outcome),
   ]
 
   "| {cells.join(" | ")} |"

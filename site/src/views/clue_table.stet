@@ -1,34 +1,8 @@
 // Each clue's times, in a table that can be sorted.
-import fields
 import extra/data_table { column }
-import ../rules/debrief { Clue }
+import ../rules/debrief
 import ../rules/drill { Drill }
 import ../rules/seconds { clock_text, clock_text_or_dash }
-
-data ClueRow {
-  id: Text,
-  title: Text,
-  due: Int,
-  read_at: Int?,
-  response: Int?,
-  skipped: Int,
-  outcome: Text,
-}
-
-ClueRow is fields.Fields
-
-fn row_for(drill: Drill, clue: Clue) -> ClueRow {
-  reading = clue.reading()
-  ClueRow {
-    id: "{clue.card.inject} {clue.card.number}",
-    title: clue.title(),
-    due: clue.due_at,
-    read_at: reading.map(it => Int(it.at)),
-    response: reading?.response_time(),
-    skipped: reading.map(it => debrief.skipped_within(drill, it)) else 0,
-    outcome: debrief.fate_text(drill, clue.fate),
-  }
-}
 
 pub view ClueTable(drill: Drill) {
   // One long page has every clue, so that none is missing from a printout.
@@ -40,7 +14,7 @@ pub view ClueTable(drill: Drill) {
     column("response", "Response time"),
     column("outcome", "Outcome", cell_class: "wrap"),
   ]
-  live rows = debrief.clues(drill).map(clue => row_for(drill, clue))
+  live rows = debrief.clue_rows(drill)
   live table = data_table.table(@rows, row => row.id, @columns, @query, on.query: @query = value)
 
   <data_table.Table table={@table} class="panel" label="Clues" empty="No inject came due.">

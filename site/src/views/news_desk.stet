@@ -4,7 +4,7 @@ import ../rules/drill { Drill }
 import ../rules/outlook { KeptBack }
 import ../rules/script { Inject }
 import ../rules/seconds { clock_text }
-import ../rules/wording { numbered }
+import ../rules/wording { card_title }
 import ../state/auto_skip
 import ../state/session
 import ./now_button { NowButton }
@@ -16,7 +16,7 @@ pub view NewsDesk(drill: Drill) {
     <h2 class="eyebrow">"Read out now"</h2>
     <div class="offered" tabindex="-1" aria-live="polite">
       for inject in drill.offered() key drill.card(inject.id) {
-        <Offer inject={inject} title={numbered(inject.title, drill.card(inject.id).number)}/>
+        <Offer inject={inject} title={card_title(drill.script, drill.card(inject.id))}/>
       }
     </div>
     if drill.offered().is_empty() { <Lull drill={drill}/> }

@@ -3,7 +3,7 @@ import locale
 import ../rules/drill { Drill, marking_answered, setting_aside }
 import ../rules/responses { Reading }
 import ../rules/seconds { clock_text }
-import ../rules/wording { numbered, title_of }
+import ../rules/wording { card_title, title_of }
 import ../state/session
 import ./parts { ChannelIcon }
 
@@ -19,7 +19,7 @@ pub view OpenClues(drill: Drill) {
 
 view OpenClue(drill: Drill, reading: Reading) {
   inject = drill.script.inject(reading.card.inject) else return
-  title = numbered(inject.title, reading.card.number)
+  title = card_title(drill.script, reading.card)
   answers = reading.answers.map(it => "“{title_of(drill.script, it)}”")
 
   <article class="panel open-clue channel-{inject.channel.name}">

@@ -7,6 +7,7 @@ import ./parts { ChannelIcon }
 import ../rules/lanes { Lane, Shape }
 import ../rules/seconds { clock_text }
 import ../rules/story
+import ../rules/wording { card_title }
 import ./story_list { StoryList }
 
 fn percent(seconds: Int, end: Int) -> F64 { F64(seconds) * 100.0 / F64(max(end, 1)) }
@@ -34,7 +35,7 @@ pub view Forecast(script: Script) {
       <div class="track">
         for clue in debrief.clues(@drill) {
           reading = clue.reading() else continue
-          description = "{clock_text(reading.at)} {clue.title()}"
+          description = "{clock_text(reading.at)} {card_title(script, clue.card)}"
           <span
             class="pin channel-{clue.inject.channel.name}"
             role="img"
