@@ -14,7 +14,7 @@ A host has to serve index.html for /script, /debrief and /room too.
 
 ## Limits
 
-Each of these can spoil a debrief, and the owner has chosen to keep it.
+The first ten can spoil a debrief.
 
 1. **A card that's withdrawn while it's being read aloud can't be recorded.** It counts as never heard, and the team's answer isn't timed.
 2. **A time can't be corrected.** A reading is dated by its press. If you tick the team's answer first, the clue is "Already dealt with" and has no response time.
@@ -24,6 +24,12 @@ Each of these can spoil a debrief, and the owner has chosen to keep it.
 6. **A click can land on a card that has just moved under the pointer,** as when the one above is withdrawn, and records that card as read. R asks first, but the button doesn't. Undo takes it back.
 7. **A crash can lose the note being written,** or put one that you've already added back in the field.
 8. **One damaged drill in storage hides all the debriefs.** The page says so, but can't get the others back.
+9. **A double click on *Undo* takes back two moves.** A double click on an empty box ticks it, and then asks whether to untick it.
+10. **A drill has no Redo, and *Undo* can't reverse an untick.** Ticking the action again gives it a new time.
+11. **"You were away" can fail to show.** If another tab, such as the room screen, pauses the clock first, yours may just say "Paused".
+12. **The Markdown doesn't escape `~~` or `&lt;`,** so a note that has them may look different once it's pasted.
+13. **On paper, the heading "Timeline" can be left on the page before its chart.**
+14. **A huge drill is slow.** With 300 repeating injects and 900 moves, a press can take a second or more. With 60 injects and 180 moves, it takes a tenth of that or less.
 
 ## Using it
 
