@@ -1,7 +1,19 @@
 import test_tabs { css, open_tab, wait }
-import ./facilitator { clock, end_drill, on_offer, read_out, start_drill, untick }
+import ./facilitator {
+  click_at, clock, debrief_rows, end_drill, on_offer, read_at, read_out, start_drill, untick,
+}
 
 with test_tabs
+
+test "the example in README.md runs as shown" {
+  tab = start_drill()
+  expect on_offer(tab) == ["The pager goes off"]
+  read_at(tab, "0:10", "The pager goes off")
+  click_at(tab, "0:30", "Declare an incident")
+  tab.click("Skip ahead")
+  expect clock(tab) == "1:15" and on_offer(tab) == ["First complaint"]
+  expect debrief_rows(tab, "")[0] == "The pager goes off | 0:00 | 0:10 | 0:20 | Declare an incident"
+}
 
 test "injects are offered as they come due, and go once they're read" {
   tab = start_drill()
